@@ -1,0 +1,17 @@
+# Notes
+
+## Open questions about the spec
+- **Is infinity a number?** The spec doesn't say. Here it isn't: a set holds only real numbers, and
+  the two outermost gaps have no end. So 1/0 adds no value to a result, and only raises the flag.
+- **Are 1 and -1 always exact?** Here they are, like 0, even if the caller doesn't choose them. The
+  reciprocals are mirrored around them.
+
+## Rules that must always hold
+1. Every possible true result is in the set that comes back.
+2. A single operation adds nothing needless: each point or gap in its result holds a true result.
+   So an answer that's never small stays two separate ranges.
+3. An open end is never taken for a closed one, or a closed one for an open one.
+4. A possible division by zero is always flagged, and no later calculation loses the flag.
+5. Narrowing never removes a number that takes part in a solution, and never adds one.
+6. Every number is in exactly one point or gap, and each point's negative and reciprocal are points.
+   Nothing is rounded to make that so.

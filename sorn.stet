@@ -1,0 +1,3 @@
+// Uncertain numbers, as sets of exact points and the gaps between them.
+
+pub module
