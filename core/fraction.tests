@@ -1,0 +1,52 @@
+fn reread(text: Str) -> Text { "{Fraction.parse(text)}" }
+
+test reread {
+  "7"                                        => "7"
+  " +6 / 4 "                                 => "3/2"
+  "-0.25"                                    => "-1/4"
+  ".5"                                       => "1/2"
+  "-0"                                       => "0"
+  "0.500000000000000000000000000000"         => "1/2"
+  "-9223372036854775807/9223372036854775806" => "-9223372036854775807/9223372036854775806"
+}
+
+test "what isn't a number, or doesn't fit, is refused" {
+  text = each(
+    "",
+    "-",
+    ".",
+    "x",
+    "1/0",
+    "0/0",
+    "1/-2",
+    "--1",
+    "-+1",
+    "1.2.3",
+    "1/2/3",
+    "1.-2",
+    "1 2",
+    "9223372036854775808",
+    "-9223372036854775808",
+    "0.00000000000000000001",
+  )
+  expect Fraction.parse(text) fails InvalidFraction { .. }
+}
+
+test "a fraction reads back from its text" (numerator: Numerator, denominator: Denominator) {
+  value = Fraction(numerator, denominator)
+  expect Fraction.parse("{value}") == value
+}
+
+expect Fraction(-6, 4).reciprocal() == Fraction(-2, 3)
+expect Fraction(1, 3).is_below(Fraction(1, 2)) and not Fraction(1, 2).is_below(Fraction(2, 4))
+expect sum(Fraction(1, 10), Fraction(2, 10)).compare(Fraction(3, 10)) == 0
+
+test "results that need more than 128 bits to compare are still exact" {
+  most = Int.max_value()
+  above_one = Fraction(most, most - 1)
+  expect product(above_one, above_one.reciprocal()).compare(Fraction(1)) == 0
+  expect product(above_one, above_one).compare(above_one) == 1
+  expect sum(above_one, above_one.reciprocal()).compare(Fraction(2)) == 1
+  expect sum(above_one, Fraction(-1)).compare(Fraction(1, most - 1)) == 0
+  expect sum(above_one.negated(), above_one.negated()).compare(Fraction(-2)) == -1
+}
