@@ -3,6 +3,7 @@
 pub module
 
 import ./core/fraction
+import ./core/range
 
 pub type Denominator = fraction.Denominator
 
@@ -10,3 +11,6 @@ pub type Numerator = fraction.Numerator
 
 pub type Fraction = fraction.Fraction
 pub type InvalidFraction = fraction.InvalidFraction
+pub type End = range.End
+pub type Range = range.Range
+pub type InvalidRange = range.InvalidRange
