@@ -1,0 +1,110 @@
+// Bit sets of cells. A cell is one exact point, or the open gap between two neighboring points.
+//
+// Cells are numbered outward from zero, which is cell 0. Points are even and gaps are odd, and the
+// negatives of cell c make up cell -c.
+
+// Consecutive cells, including both ends.
+pub data Run { first: Int, last: Int }
+
+// Cell 0 is in the middle of the words. The top bit is never used, so that the cells are symmetric
+// and a clear bit follows every run.
+pub type Cells<n> { words: [u64; n] }
+
+pub Cells is Equal
+
+// Returns the highest cell that fits in this many words, which is also the bit of cell 0.
+pub fn highest_cell(words: Size) -> Int { 32 * words - 1 }
+
+pub fn Cells.empty<n>() -> Cells<n> { Cells { words: [0; n] } }
+
+pub inline fn Cells.of<n>(run: Run) -> Cells<n> {
+  var cells = Cells<n>.empty()
+  cells.add(run)
+  cells
+}
+
+pub fn Cells.is_empty<n>(self) -> Bool { @words.all(word => word == 0) }
+
+pub inline fn Cells.has<n>(self, cell: Int) -> Bool {
+  require -highest_cell(n) <= cell <= highest_cell(n)
+
+  bit = cell + highest_cell(n)
+  (@words[bit >> 6] >> (bit & 63)) & 1 == 1
+}
+
+pub inline fn Cells.add<n>(edit self, run: Run) {
+  require -highest_cell(n) <= run.first <= run.last <= highest_cell(n)
+
+  low = run.first + highest_cell(n)
+  high = run.last + highest_cell(n)
+  var mask = bits_from(low & 63)
+  for index in (low >> 6)..(high >> 6) {
+    @words[index] |= mask
+    mask = u64.max_value()
+  }
+
+  @words[high >> 6] |= mask & bits_through(high & 63)
+}
+
+type Bit = Int where 0 <= it < 64
+
+fn bits_from(bit: Bit) -> u64 { u64.max_value() <<% bit }
+
+fn bits_through(bit: Bit) -> u64 { u64.max_value() >> (63 - bit) }
+
+pub fn Cells.union<n>(self, other: Cells<n>) -> Cells<n> {
+  var words = @words
+  for index in 0..n { words[index] |= other.words[index] }
+  Cells { words }
+}
+
+pub fn Cells.intersection<n>(self, other: Cells<n>) -> Cells<n> {
+  var words = @words
+  for index in 0..n { words[index] &= other.words[index] }
+  Cells { words }
+}
+
+pub fn Cells.without<n>(self, other: Cells<n>) -> Cells<n> {
+  var words = @words
+  for index in 0..n { words[index] &= ~other.words[index] }
+  Cells { words }
+}
+
+// Reverses the bits, and then shifts them down to put the unused one back on top.
+pub fn Cells.negated<n>(self) -> Cells<n> {
+  var words = [u64(0); n], carry: u64 = 0
+  for index, word in @words {
+    reversed = word.reverse_bits()
+    words[n - 1 - index] = (reversed >> 1) | carry
+    carry = reversed <<% 63
+  }
+
+  Cells { words }
+}
+
+// Returns the longest runs that the cells make up, from the lowest to the highest.
+pub inline fn Cells.runs<n>(self) -> Runs { Runs { words: @words, unread: 0, edges: 0, carry: 0 } }
+
+// An edge is a bit that differs from the one below it, so the edges start and end runs in turn.
+pub type Runs { words: [u64], unread: Size, edges: u64, carry: u64 }
+
+pub Runs is Iterator {
+  inline fn next(edit self) -> Run? {
+    first = try @next_edge()
+    after = @next_edge() else panic("the top bit is clear, so every run ends")
+    Run { first, last: after - 1 }
+  }
+}
+
+inline fn Runs.next_edge(edit self) -> Int? {
+  while @edges == 0 {
+    word = try @words.get(@unread)
+    @edges = word ^ ((word <<% 1) | @carry)
+    @carry = word >> 63
+    @unread += 1
+  }
+
+  bit = 64 * (@unread - 1) + @edges.trailing_zeros()
+  @edges &= @edges - 1
+  bit - highest_cell(@words.size)
+}
