@@ -2,15 +2,149 @@
 
 pub module
 
+import ./core/cells { Cells, Run, highest_cell }
 import ./core/fraction
+import ./core/points { Points }
 import ./core/range
 
-pub type Denominator = fraction.Denominator
-
-pub type Numerator = fraction.Numerator
-
 pub type Fraction = fraction.Fraction
+pub type Numerator = fraction.Numerator
+pub type Denominator = fraction.Denominator
 pub type InvalidFraction = fraction.InvalidFraction
-pub type End = range.End
 pub type Range = range.Range
+pub type End = range.End
 pub type InvalidRange = range.InvalidRange
+
+// The real numbers, divided into exact points and the open gaps between them. Each of its uncertain
+// numbers takes n words of 64 bits, and each word has room for about 8 chosen fractions.
+pub type NumberLine<n> { points: Points, fingerprint: u64 }
+
+// The values that a number may have. It's a plain value, which only means something to the line
+// that made it or one with the same points. Any other line panics if it's given one.
+pub type Uncertain<n> {
+  cells: Cells<n>,
+  line: u64,
+  // True if any step of the calculation that led here may have divided by zero. Such a division has
+  // no result, so the set only holds the results of the other cases.
+  pub readonly may_divide_by_zero: Bool = false,
+}
+
+pub Uncertain is Equal
+
+pub type InvalidLine = needs_words(Int)
+
+pub InvalidLine is Shown {
+  fn text(self) -> Text {
+    match self {
+      :needs_words(words) => "these fractions need a NumberLine<{words}>"
+    }
+  }
+}
+
+// The exact points are 0, 1, -1, and the chosen fractions with their negatives and reciprocals.
+pub fn NumberLine.new<n>(chosen: [Fraction]) -> NumberLine<n> fails InvalidLine {
+  points = Points(chosen)
+  if points.last_cell() > highest_cell(n) {
+    fail :needs_words((points.last_cell() + 1).ceil_div(32))
+  }
+
+  NumberLine { points, fingerprint: points.fingerprint() }
+}
+
+// Reads the chosen fractions from a list such as "3/2, 2, 10".
+pub fn NumberLine.parse<n>(text: Str) -> NumberLine<n> fails InvalidLine | InvalidFraction {
+  var chosen = List<Fraction>()
+  if not text.is_blank() {
+    for item in text.split(',') { chosen.push(Fraction.parse(item)) }
+  }
+
+  NumberLine<n>(chosen)
+}
+
+pub fn NumberLine.nothing<n>(self) -> Uncertain<n> { @holding(Cells<n>.empty()) }
+
+pub fn NumberLine.everything<n>(self) -> Uncertain<n> { @holding(Cells<n>.of(@whole())) }
+
+// Returns the point that equals this value, or else the gap that it's in.
+pub fn NumberLine.number<n>(self, value: Fraction) -> Uncertain<n> { @cover([Range.point(value)]) }
+
+// Returns the smallest set that has all of these ranges. An end that isn't one of the line's points
+// moves outward to the next one, and is open there.
+pub fn NumberLine.cover<n>(self, ranges: [Range]) -> Uncertain<n> {
+  var cells = Cells<n>.empty()
+  for range in ranges { cells.add(@points.run_of(range)) }
+  @holding(cells)
+}
+
+// Returns the set as separate ranges, from the lowest to the highest.
+pub fn NumberLine.ranges<n>(self, x: Uncertain<n>) -> List<Range> {
+  require @owns(x)
+
+  x.cells.runs().map(run => @points.range_of(run))
+}
+
+pub fn NumberLine.contains<n>(self, x: Uncertain<n>, value: Fraction) -> Bool {
+  require @owns(x)
+
+  x.cells.has(@points.cell_of(value))
+}
+
+// Returns true if this line can be given x.
+pub fn NumberLine.owns<n>(self, x: Uncertain<n>) -> Bool { x.line == @fingerprint }
+
+const flag_words = "division by zero"
+
+// Returns text such as "(-inf, -1] or 0 or [1/2, 2)". A flagged set ends with "division by zero".
+pub fn NumberLine.text<n>(self, x: Uncertain<n>) -> Text {
+  var parts = @ranges(x).map(range => "{range}")
+  if x.may_divide_by_zero { parts.push(flag_words) }
+  if parts.is_empty() { "nothing" } else { parts.join(" or ") }
+}
+
+// Reads what `text` writes, with ranges in any order, and widens them as `cover` does.
+pub fn NumberLine.read<n>(self, text: Str) -> Uncertain<n> fails InvalidRange | InvalidFraction {
+  var ranges = List<Range>(), may_divide_by_zero = false
+  for item in text.split_text("or") {
+    match item.trim() {
+      "nothing" => {}
+      sorn.flag_words => may_divide_by_zero = true
+      else => ranges.push(Range.parse(item))
+    }
+  }
+
+  Uncertain { ..@cover(ranges), may_divide_by_zero }
+}
+
+pub fn Uncertain.is_empty<n>(self) -> Bool { @cells.is_empty() }
+
+pub fn NumberLine.union<n>(self, a: Uncertain<n>, b: Uncertain<n>) -> Uncertain<n> {
+  @derived(a.cells.union(b.cells), a, b)
+}
+
+pub fn NumberLine.intersection<n>(self, a: Uncertain<n>, b: Uncertain<n>) -> Uncertain<n> {
+  @derived(a.cells.intersection(b.cells), a, b)
+}
+
+fn NumberLine.whole<n>(self) -> Run {
+  Run { first: -@points.last_cell(), last: @points.last_cell() }
+}
+
+fn NumberLine.holding<n>(self, cells: Cells<n>) -> Uncertain<n> {
+  Uncertain { cells, line: @fingerprint }
+}
+
+// Wraps up the result of an operation on a and b, which inherits their flags.
+inline fn NumberLine.derived<n>(
+  self,
+  cells: Cells<n>,
+  a: Uncertain<n>,
+  b: Uncertain<n>,
+) -> Uncertain<n> {
+  require @owns(a), @owns(b)
+
+  Uncertain {
+    cells,
+    line: @fingerprint,
+    may_divide_by_zero: a.may_divide_by_zero or b.may_divide_by_zero,
+  }
+}

@@ -1,0 +1,78 @@
+import sorn { Denominator, Fraction, NumberLine, Numerator, Range }
+
+fn small_line() -> NumberLine<1> { NumberLine<1>.parse("2, 10") }
+
+fn covered(text: Str) -> Text {
+  line = small_line()
+  line.text(line.read(text))
+}
+
+test covered {
+  "[1, 2)"                => "[1, 2)"
+  "(-1/2, 1/10]"          => "(-1/2, 1/10]"
+  "3"                     => "(2, 10)"
+  "[3, 10)"               => "(2, 10)"
+  "(-3, 11]"              => "(-10, inf)"
+  "(-inf, -1000]"         => "(-inf, -10)"
+  "(3, 4)"                => "(2, 10)"
+  "(1, 2) or (0, 1)"      => "(0, 1) or (1, 2)"
+  "(1, 2) or 1 or (0, 1)" => "(0, 2)"
+  "nothing"               => "nothing"
+  "0 or division by zero" => "0 or division by zero"
+}
+
+test "text that isn't a set is refused" {
+  expect small_line().read(each("", "1 or", "[1, 2] [3, 4]", "[2, 1]")) fails _
+}
+
+test "the chosen fractions are completed with 0, 1, negatives and reciprocals" {
+  line = NumberLine<1>.parse(each("3/2", "-2/3", "0, 1, 1.5, 2/3, -1, 6/4"))
+  var exact = List<Text>()
+  for sixths in -12..=12 {
+    value = Fraction(sixths, 6)
+    if line.ranges(line.number(value)) == [Range.point(value)] { exact.push("{value}") }
+  }
+
+  expect exact.join(" ") == "-3/2 -1 -2/3 0 2/3 1 3/2"
+}
+
+test "a line with nothing chosen still has signs and ones" {
+  line = NumberLine<1>.parse("")
+  expect line.text(line.read("-5 or 0 or 1/2")) == "(-inf, -1) or [0, 1)"
+  expect line.text(line.everything()) == "(-inf, inf)" and line.nothing().is_empty()
+}
+
+test "a line that's too small says how many words it needs" {
+  expect NumberLine<1>.parse("2, 3, 4, 5, 6, 7, 8") succeeds
+  expect NumberLine<1>.parse("2, 3, 4, 5, 6, 7, 8, 9") fails sorn.InvalidLine.needs_words(2)
+  expect NumberLine<0>.parse("") fails sorn.InvalidLine.needs_words(1)
+}
+
+test "a line only owns the sets of lines with the same points" {
+  x = small_line().everything()
+  expect NumberLine<1>.parse("0.1, -2").owns(x)
+  expect not NumberLine<1>.parse("3, 10").owns(x)
+}
+
+test "union and intersection keep ends apart, and keep the flag" {
+  line = small_line()
+  a = line.read("[0, 1) or division by zero")
+  b = line.read("(0, 2]")
+  expect line.text(line.union(a, b)) == "[0, 2] or division by zero"
+  expect line.text(line.intersection(b, a)) == "(0, 1) or division by zero"
+}
+
+test "every number is inside the one range that stands for it" (
+  top: Numerator,
+  bottom: Denominator,
+) {
+  line = small_line()
+  value = Fraction(top, bottom)
+  x = line.number(value)
+  [range] = line.ranges(x) else panic("a number is one range")
+  expect line.contains(x, value) and line.read(line.text(x)) == x
+  if range != Range.point(value) {
+    expect range.low is :unbounded or (range.low is :open(low) and low.is_below(value))
+    expect range.high is :unbounded or (range.high is :open(high) and value.is_below(high))
+  }
+}
