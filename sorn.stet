@@ -2,8 +2,11 @@
 
 pub module
 
+part arithmetic
+
 import ./core/cells { Cells, Run, highest_cell }
 import ./core/fraction
+import ./core/operation { Operation, max_cell }
 import ./core/points { Points }
 import ./core/range
 
@@ -17,7 +20,7 @@ pub type InvalidRange = range.InvalidRange
 
 // The real numbers, divided into exact points and the open gaps between them. Each of its uncertain
 // numbers takes n words of 64 bits, and each word has room for about 8 chosen fractions.
-pub type NumberLine<n> { points: Points, fingerprint: u64 }
+pub type NumberLine<n> { points: Points, fingerprint: u64, sums: Operation }
 
 // The values that a number may have. It's a plain value, which only means something to the line
 // that made it or one with the same points. Any other line panics if it's given one.
@@ -31,24 +34,28 @@ pub type Uncertain<n> {
 
 pub Uncertain is Equal
 
-pub type InvalidLine = needs_words(Int)
+pub type InvalidLine = needs_words(Int) | too_many_points
 
 pub InvalidLine is Shown {
   fn text(self) -> Text {
     match self {
       :needs_words(words) => "these fractions need a NumberLine<{words}>"
+      :too_many_points => "the tables have room for {max_cell / 4} fractions, apart from 0 and 1"
     }
   }
 }
 
+// Builds the tables, in time and memory that grow with the square of the number of fractions.
 // The exact points are 0, 1, -1, and the chosen fractions with their negatives and reciprocals.
 pub fn NumberLine.new<n>(chosen: [Fraction]) -> NumberLine<n> fails InvalidLine {
   points = Points(chosen)
+  if points.last_cell() > max_cell { fail :too_many_points }
   if points.last_cell() > highest_cell(n) {
     fail :needs_words((points.last_cell() + 1).ceil_div(32))
   }
 
-  NumberLine { points, fingerprint: points.fingerprint() }
+  sums = Operation(points.rising, x => x.negated(), fraction.sum)
+  NumberLine { points, fingerprint: points.fingerprint(), sums }
 }
 
 // Reads the chosen fractions from a list such as "3/2, 2, 10".
@@ -60,6 +67,8 @@ pub fn NumberLine.parse<n>(text: Str) -> NumberLine<n> fails InvalidLine | Inval
 
   NumberLine<n>(chosen)
 }
+
+pub fn NumberLine.table_bytes<n>(self) -> Int { @sums.byte_size() }
 
 pub fn NumberLine.nothing<n>(self) -> Uncertain<n> { @holding(Cells<n>.empty()) }
 

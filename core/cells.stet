@@ -6,6 +6,8 @@
 // Consecutive cells, including both ends.
 pub data Run { first: Int, last: Int }
 
+pub inline fn Run.shifted(self, by: Int) -> Run { Run { first: @first + by, last: @last + by } }
+
 // Cell 0 is in the middle of the words. The top bit is never used, so that the cells are symmetric
 // and a clear bit follows every run.
 pub type Cells<n> { words: [u64; n] }

@@ -48,6 +48,12 @@ test "a line that's too small says how many words it needs" {
   expect NumberLine<0>.parse("") fails sorn.InvalidLine.needs_words(1)
 }
 
+test "more points than an entry can name are refused before any table is built" {
+  chosen = List.filled_by(16_384, i => Fraction(i + 2))
+  expect NumberLine<1>(chosen) fails sorn.InvalidLine.too_many_points
+  expect NumberLine<1>(chosen[1..]) fails sorn.InvalidLine.needs_words(2048)
+}
+
 test "a line only owns the sets of lines with the same points" {
   x = small_line().everything()
   expect NumberLine<1>.parse("0.1, -2").owns(x)

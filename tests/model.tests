@@ -1,0 +1,86 @@
+// A slow, plain model, written from the spec. It has no tables, bits or symmetry, and calls nothing
+// of the package's. It works out the exact interval of results for two pieces of the line, and then
+// looks for the pieces that overlap it.
+
+// A ratio with nothing below it is an infinity. The tests keep these small enough for an Int.
+pub data Ratio { above: Int, below: Int }
+
+pub const zero = Ratio { above: 0, below: 1 }
+const infinity = Ratio { above: 1, below: 0 }
+
+pub fn ratio(above: Int, below: Int = 1) -> Ratio {
+  divisor = above.gcd(below) * if below < 0 { -1 } else { 1 }
+  Ratio { above: above / divisor, below: below / divisor }
+}
+
+pub fn Ratio.is_below(self, other: Ratio) -> Bool {
+  if @below == 0 and other.below == 0 { return @above < other.above }
+  @above * other.below < other.above * @below
+}
+
+pub fn Ratio.negated(self) -> Ratio { Ratio { above: -@above, below: @below } }
+
+pub fn Ratio.inverted(self) -> Ratio { ratio(@below, @above) }
+
+pub fn Ratio.plus(self, other: Ratio) -> Ratio {
+  if @below == 0 { return self }
+  ratio(@above * other.below + other.above * @below, @below * other.below)
+}
+
+// One number if its ends are equal, and otherwise all the numbers strictly between them.
+pub data Piece { low: Ratio, high: Ratio }
+
+pub fn Piece.is_point(self) -> Bool { @low == @high }
+
+pub fn Piece.has(self, value: Ratio) -> Bool {
+  if @is_point() { value == @low } else { @low.is_below(value) and value.is_below(@high) }
+}
+
+pub fn Piece.overlaps(self, other: Piece) -> Bool {
+  if @is_point() { return other.has(@low) }
+  if other.is_point() { return @has(other.low) }
+  @low.is_below(other.high) and other.low.is_below(@high)
+}
+
+pub fn Piece.negated(self) -> Piece { Piece { low: @high.negated(), high: @low.negated() } }
+
+pub fn Piece.plus(self, other: Piece) -> Piece {
+  Piece { low: @low.plus(other.low), high: @high.plus(other.high) }
+}
+
+// Returns the points and gaps of a line, from the lowest to the highest.
+pub fn pieces(chosen: [Ratio]) -> List<Piece> {
+  var points: List<Ratio> = [zero, ratio(1), ratio(-1)]
+  for value in chosen {
+    for signed in [value, value.negated()] {
+      points.push_unique(signed)
+      if signed != zero { points.push_unique(signed.inverted()) }
+    }
+  }
+
+  points.sort_with((a, b) => a.is_below(b))
+  var all = List<Piece>(), previous = infinity.negated()
+  for point in points {
+    all.extend([Piece { low: previous, high: point }, Piece { low: point, high: point }])
+    previous = point
+  }
+
+  all.push(Piece { low: previous, high: infinity })
+  all
+}
+
+pub type Operator = add | subtract
+
+// Returns every result of the operator for two pieces, or none if it has no result.
+pub fn Operator.image(self, a: Piece, b: Piece) -> Piece? {
+  match self {
+    :add => a.plus(b)
+    :subtract => a.plus(b.negated())
+  }
+}
+
+// Returns the pieces of the line that hold a result for some numbers in a and b.
+pub fn Operator.results(self, line: [Piece], a: [Piece], b: [Piece]) -> List<Piece> {
+  images = a.flat_map(x => b.filter_map(y => @image(x, y)))
+  line.filter(piece => images.any(image => image.overlaps(piece)))
+}
