@@ -16,3 +16,48 @@ pub fn NumberLine.add<n>(self, a: Uncertain<n>, b: Uncertain<n>) -> Uncertain<n>
 pub fn NumberLine.subtract<n>(self, a: Uncertain<n>, b: Uncertain<n>) -> Uncertain<n> {
   @add(a, @negate(b))
 }
+
+pub fn NumberLine.multiply<n>(self, a: Uncertain<n>, b: Uncertain<n>) -> Uncertain<n> {
+  // The table only has positive numbers, so each pair of signs is multiplied by its magnitudes.
+  one = @points.cell_of_one()
+  (a_above, a_below) = (a.cells.positive(), a.cells.negated().positive())
+  (b_above, b_below) = (b.cells.positive(), b.cells.negated().positive())
+  var above = Cells<n>.empty(), below = Cells<n>.empty()
+  @products.combine(a_above, b_above, one, edit above)
+  @products.combine(a_below, b_below, one, edit above)
+  @products.combine(a_above, b_below, one, edit below)
+  @products.combine(a_below, b_above, one, edit below)
+  if (a.has_zero() and not b.is_empty()) or (b.has_zero() and not a.is_empty()) { above.add(zero) }
+  @derived(above.union(below.negated()), a, b)
+}
+
+// Divides by all of b's values but zero, and flags the result if b has that. It's as tight as a
+// table of its own would be, since a reciprocal is never widened.
+pub fn NumberLine.divide<n>(self, a: Uncertain<n>, b: Uncertain<n>) -> Uncertain<n> {
+  @multiply(a, @reciprocal(b))
+}
+
+pub fn NumberLine.reciprocal<n>(self, x: Uncertain<n>) -> Uncertain<n> {
+  // Each side of zero is mirrored around its own 1 or -1.
+  one = @points.cell_of_one()
+  var cells = Cells<n>.empty()
+  for run in x.cells.without(Cells<n>.of(zero)).runs() {
+    cells.add(run.negated().shifted(2 * one * run.first.sign()))
+  }
+
+  var inverse = @derived(cells, x, x)
+  if x.has_zero() { inverse.may_divide_by_zero = true }
+  inverse
+}
+
+// This is tighter than multiplying x by itself, which lets the two factors differ.
+pub fn NumberLine.square<n>(self, x: Uncertain<n>) -> Uncertain<n> {
+  one = @points.cell_of_one()
+  var cells = Cells<n>.empty()
+  for run in x.cells.union(x.cells.negated()).positive().runs() {
+    cells.add(@products.of_runs(run.shifted(-one), run.shifted(-one)).shifted(one))
+  }
+
+  if x.has_zero() { cells.add(zero) }
+  @derived(cells, x, x)
+}

@@ -4,7 +4,7 @@ pub module
 
 part arithmetic
 
-import ./core/cells { Cells, Run, highest_cell }
+import ./core/cells { Cells, Run, highest_cell, zero }
 import ./core/fraction
 import ./core/operation { Operation, max_cell }
 import ./core/points { Points }
@@ -20,7 +20,7 @@ pub type InvalidRange = range.InvalidRange
 
 // The real numbers, divided into exact points and the open gaps between them. Each of its uncertain
 // numbers takes n words of 64 bits, and each word has room for about 8 chosen fractions.
-pub type NumberLine<n> { points: Points, fingerprint: u64, sums: Operation }
+pub type NumberLine<n> { points: Points, fingerprint: u64, sums: Operation, products: Operation }
 
 // The values that a number may have. It's a plain value, which only means something to the line
 // that made it or one with the same points. Any other line panics if it's given one.
@@ -55,7 +55,9 @@ pub fn NumberLine.new<n>(chosen: [Fraction]) -> NumberLine<n> fails InvalidLine 
   }
 
   sums = Operation(points.rising, x => x.negated(), fraction.sum)
-  NumberLine { points, fingerprint: points.fingerprint(), sums }
+  from_one = points.rising[points.cell_of_one() / 2..]
+  products = Operation(from_one, x => x.reciprocal(), fraction.product)
+  NumberLine { points, fingerprint: points.fingerprint(), sums, products }
 }
 
 // Reads the chosen fractions from a list such as "3/2, 2, 10".
@@ -68,7 +70,7 @@ pub fn NumberLine.parse<n>(text: Str) -> NumberLine<n> fails InvalidLine | Inval
   NumberLine<n>(chosen)
 }
 
-pub fn NumberLine.table_bytes<n>(self) -> Int { @sums.byte_size() }
+pub fn NumberLine.table_bytes<n>(self) -> Int { @sums.byte_size() + @products.byte_size() }
 
 pub fn NumberLine.nothing<n>(self) -> Uncertain<n> { @holding(Cells<n>.empty()) }
 
@@ -125,6 +127,8 @@ pub fn NumberLine.read<n>(self, text: Str) -> Uncertain<n> fails InvalidRange | 
 }
 
 pub fn Uncertain.is_empty<n>(self) -> Bool { @cells.is_empty() }
+
+pub fn Uncertain.has_zero<n>(self) -> Bool { @cells.has(0) }
 
 pub fn NumberLine.union<n>(self, a: Uncertain<n>, b: Uncertain<n>) -> Uncertain<n> {
   @derived(a.cells.union(b.cells), a, b)

@@ -6,6 +6,10 @@
 // Consecutive cells, including both ends.
 pub data Run { first: Int, last: Int }
 
+pub const zero = Run { first: 0, last: 0 }
+
+pub inline fn Run.negated(self) -> Run { Run { first: -@last, last: -@first } }
+
 pub inline fn Run.shifted(self, by: Int) -> Run { Run { first: @first + by, last: @last + by } }
 
 // Cell 0 is in the middle of the words. The top bit is never used, so that the cells are symmetric
@@ -82,6 +86,11 @@ pub fn Cells.negated<n>(self) -> Cells<n> {
   }
 
   Cells { words }
+}
+
+// Returns the cells above zero.
+pub inline fn Cells.positive<n>(self) -> Cells<n> {
+  @intersection(Cells<n>.of(Run { first: 1, last: highest_cell(n) }))
 }
 
 // Returns the longest runs that the cells make up, from the lowest to the highest.

@@ -73,7 +73,7 @@ inline fn Operation.lowest(self, a: Int, b: Int) -> Int {
 
 // Returns the cells that hold a result for some numbers in runs a and b. There are no holes between
 // the lowest and the highest, since the operation is continuous.
-inline fn Operation.of_runs(self, a: Run, b: Run) -> Run {
+pub inline fn Operation.of_runs(self, a: Run, b: Run) -> Run {
   Run { first: @lowest(a.first, b.first), last: -@lowest(-a.last, -b.last) }
 }
 

@@ -1,6 +1,6 @@
 import sorn { Fraction, NumberLine }
-import ./fixture { Fixture, Shape, one_word, three_words }
-import ./model { Operator, Piece, ratio }
+import ./fixture { Fixture, Shape, fraction, one_word, three_words }
+import ./model { Operator, Piece, Ratio, ratio, zero }
 
 fn calculate(a: Str, operator: Operator, b: Str) -> Text {
   fixture = Fixture<1>([ratio(2), ratio(3), ratio(10)])
@@ -17,13 +17,22 @@ test calculate {
   "(10, inf)", :subtract, "10"        => "(0, inf)"
   "(10, inf)", :subtract, "(10, inf)" => "(-inf, inf)"
   "nothing", :add, "(-inf, inf)"      => "nothing"
+  "[-1, 2)", :multiply, "(1, 3]"      => "[-3, 10)"
+  "-2 or 2", :multiply, "1/2"         => "-1 or 1"
+  "0", :multiply, "(10, inf)"         => "0"
+  "0", :multiply, "nothing"           => "nothing"
+  "(0, 1/10)", :multiply, "(10, inf)" => "(0, inf)"
+  "1", :divide, "[-1, 2]"             => "(-inf, -1] or [1/2, inf) or division by zero"
+  "1", :divide, "(0, 2)"              => "(1/2, inf)"
+  "1", :divide, "0"                   => "division by zero"
+  "0", :divide, "[0, 1]"              => "0 or division by zero"
 }
 
 fn expect_model<n>(fixture: Fixture<n>, operator: Operator, a: [Piece], b: [Piece]) {
   actual = fixture.apply(operator, fixture.set(a), fixture.set(b))
   expected = fixture.set(operator.results(fixture.pieces, a, b))
   expect fixture.line.ranges(actual) == fixture.line.ranges(expected)
-  expect not actual.may_divide_by_zero
+  expect actual.may_divide_by_zero == (operator == :divide and b.any(piece => piece.has(zero)))
 }
 
 fn expect_model_for_all_pairs<n>(fixture: Fixture<n>, operator: Operator) {
@@ -63,6 +72,58 @@ test "any chosen fractions give what the model does" (
   }
 }
 
+test "a square is of one number, and not of two" (shape: Shape) {
+  fixture = three_words()
+  for pieces in fixture.pieces.map(piece => List.filled(1, piece)) + [fixture.pick(shape)] {
+    squares = fixture.pieces.filter(piece => pieces.any(x => x.times(x).overlaps(piece)))
+    expect fixture.line.square(fixture.set(pieces)) == fixture.set(squares)
+  }
+}
+
+// This one doesn't reason about intervals at all, as both the package and the model do.
+test "the true result for two numbers is never missed" {
+  fixture = one_word()
+  line = fixture.line
+  var values = List<Ratio>()
+  for above in [0, 1, 2, 3, 4, 5, 12, 13, 1_000] {
+    for below in [1, -1, 3, -4, 12, -999, 999] { values.push_unique(ratio(above, below)) }
+  }
+
+  for a in values {
+    for b in values {
+      (x, y) = (line.number(fraction(a)), line.number(fraction(b)))
+      expect line.contains(line.add(x, y), fraction(a.plus(b)))
+      expect line.contains(line.subtract(x, y), fraction(a.plus(b.negated())))
+      expect line.contains(line.multiply(x, y), fraction(a.times(b)))
+      if b != zero {
+        expect line.contains(line.divide(x, y), fraction(a.times(b.inverted())))
+      }
+    }
+  }
+}
+
+test "an answer that's never small comes back from its reciprocal" {
+  line = NumberLine<1>.parse("2")
+  far = line.reciprocal(line.read("[-1, 2]"))
+  expect line.text(line.reciprocal(far)) == "[-1, 0) or (0, 2] or division by zero"
+}
+
+test "no operation loses the flag" {
+  fixture = one_word()
+  line = fixture.line
+  flagged = line.read(each("division by zero", "1 or division by zero"))
+  other = line.read(each("nothing", "0", "2"))
+  for operator in Operator.all {
+    expect fixture.apply(operator, flagged, other).may_divide_by_zero
+    expect fixture.apply(operator, other, flagged).may_divide_by_zero
+  }
+
+  unary = [line.negate(flagged), line.reciprocal(flagged), line.square(flagged)]
+  expect unary.all(x => x.may_divide_by_zero)
+}
+
+test "the tables for 63 pieces take 640 bytes" { expect one_word().line.table_bytes() == 640 }
+
 test "the largest fractions are still exact" {
   most = Int.max_value()
   line = NumberLine<1>([Fraction(most), Fraction(most - 1), Fraction(most, most - 1)])
@@ -71,4 +132,7 @@ test "the largest fractions are still exact" {
   expect line.text(line.add(line.number(Fraction(most)), one)) == "({most}, inf)"
   expect line.text(line.add(line.number(Fraction(1, most - 1)), one)) == "{most}/{most - 1}"
   expect line.text(line.add(line.number(Fraction(1, most)), one)) == "(1, {most}/{most - 1})"
+  quotient = line.divide(line.number(Fraction(most)), line.number(Fraction(most - 1)))
+  expect line.text(quotient) == "{most}/{most - 1}"
+  expect line.text(line.square(quotient)) == "({most}/{most - 1}, {most - 1})"
 }

@@ -48,5 +48,7 @@ pub fn Fixture.apply<n>(
   match operator {
     :add => @line.add(a, b)
     :subtract => @line.subtract(a, b)
+    :multiply => @line.multiply(a, b)
+    :divide => @line.divide(a, b)
   }
 }

@@ -22,6 +22,10 @@ pub fn Ratio.negated(self) -> Ratio { Ratio { above: -@above, below: @below } }
 
 pub fn Ratio.inverted(self) -> Ratio { ratio(@below, @above) }
 
+pub fn Ratio.times(self, other: Ratio) -> Ratio {
+  ratio(@above * other.above, @below * other.below)
+}
+
 pub fn Ratio.plus(self, other: Ratio) -> Ratio {
   if @below == 0 { return self }
   ratio(@above * other.below + other.above * @below, @below * other.below)
@@ -48,6 +52,21 @@ pub fn Piece.plus(self, other: Piece) -> Piece {
   Piece { low: @low.plus(other.low), high: @high.plus(other.high) }
 }
 
+fn Piece.is_negative(self) -> Bool { @low.is_below(zero) }
+
+pub fn Piece.times(self, other: Piece) -> Piece {
+  if @has(zero) or other.has(zero) { return Piece { low: zero, high: zero } }
+  if @is_negative() { return @negated().times(other).negated() }
+  if other.is_negative() { return @times(other.negated()).negated() }
+  Piece { low: @low.times(other.low), high: @high.times(other.high) }
+}
+
+pub fn Piece.over(self, other: Piece) -> Piece? {
+  if other.has(zero) { return none }
+  if other.is_negative() { return @negated().over(other.negated()) }
+  @times(Piece { low: other.high.inverted(), high: other.low.inverted() })
+}
+
 // Returns the points and gaps of a line, from the lowest to the highest.
 pub fn pieces(chosen: [Ratio]) -> List<Piece> {
   var points: List<Ratio> = [zero, ratio(1), ratio(-1)]
@@ -69,13 +88,15 @@ pub fn pieces(chosen: [Ratio]) -> List<Piece> {
   all
 }
 
-pub type Operator = add | subtract
+pub type Operator = add | subtract | multiply | divide
 
 // Returns every result of the operator for two pieces, or none if it has no result.
 pub fn Operator.image(self, a: Piece, b: Piece) -> Piece? {
   match self {
     :add => a.plus(b)
     :subtract => a.plus(b.negated())
+    :multiply => a.times(b)
+    :divide => a.over(b)
   }
 }
 
