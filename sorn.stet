@@ -2,13 +2,15 @@
 
 pub module
 
-part arithmetic
+part arithmetic, formulas
 
+import scan
 import ./core/cells { Cells, Run, highest_cell, zero }
 import ./core/fraction
 import ./core/operation { Operation, max_cell }
 import ./core/points { Points }
 import ./core/range
+import ./core/syntax { Operator, Step }
 
 pub type Fraction = fraction.Fraction
 pub type Numerator = fraction.Numerator
@@ -17,6 +19,7 @@ pub type InvalidFraction = fraction.InvalidFraction
 pub type Range = range.Range
 pub type End = range.End
 pub type InvalidRange = range.InvalidRange
+pub type ParseError = scan.ParseError
 
 // The real numbers, divided into exact points and the open gaps between them. Each of its uncertain
 // numbers takes n words of 64 bits, and each word has room for about 8 chosen fractions.

@@ -71,6 +71,15 @@ pub fn Fraction.reciprocal(self) -> Fraction {
   Fraction { numerator: @numerator.sign() * @denominator, denominator: @numerator.abs() }
 }
 
+// Returns none if `other` is zero, or if the quotient doesn't fit.
+pub fn Fraction.checked_div(self, other: Fraction) -> Fraction? {
+  if other.numerator == 0 { return none }
+  wide = product(self, other.reciprocal())
+  above = Integer.from_i128(wide.numerator)
+  magnitude = try reduced(above.magnitude, Integer.from_i128(wide.denominator).magnitude)
+  if above.negative { magnitude.negated() } else { magnitude }
+}
+
 pub fn Fraction.is_below(self, other: Fraction) -> Bool {
   i128(@numerator) * other.denominator < i128(other.numerator) * @denominator
 }
