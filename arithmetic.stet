@@ -52,12 +52,14 @@ pub fn NumberLine.reciprocal<n>(self, x: Uncertain<n>) -> Uncertain<n> {
 
 // This is tighter than multiplying x by itself, which lets the two factors differ.
 pub fn NumberLine.square<n>(self, x: Uncertain<n>) -> Uncertain<n> {
-  one = @points.cell_of_one()
   var cells = Cells<n>.empty()
-  for run in x.cells.union(x.cells.negated()).positive().runs() {
-    cells.add(@products.of_runs(run.shifted(-one), run.shifted(-one)).shifted(one))
-  }
-
+  for run in x.cells.union(x.cells.negated()).positive().runs() { cells.add(@square_of(run)) }
   if x.has_zero() { cells.add(zero) }
   @derived(cells, x, x)
+}
+
+// Returns the cells that hold the squares of a run of positive cells.
+fn NumberLine.square_of<n>(self, run: Run) -> Run {
+  one = @points.cell_of_one()
+  @products.of_runs(run.shifted(-one), run.shifted(-one)).shifted(one)
 }

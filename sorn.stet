@@ -2,7 +2,7 @@
 
 pub module
 
-part arithmetic, formulas
+part arithmetic, formulas, narrowing
 
 import scan
 import ./core/cells { Cells, Run, highest_cell, zero }

@@ -8,6 +8,8 @@ pub data Run { first: Int, last: Int }
 
 pub const zero = Run { first: 0, last: 0 }
 
+pub fn Run.single(cell: Int) -> Run { Run { first: cell, last: cell } }
+
 pub inline fn Run.negated(self) -> Run { Run { first: -@last, last: -@first } }
 
 pub inline fn Run.shifted(self, by: Int) -> Run { Run { first: @first + by, last: @last + by } }

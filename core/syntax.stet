@@ -26,6 +26,18 @@ pub fn parse_formula(text: Str) -> List<Step> fails ParseError {
   builder.steps
 }
 
+// The last step is the left side minus the right side.
+pub fn parse_equation(text: Str) -> List<Step> fails ParseError {
+  var input = scan.new(text), builder = Builder { steps: [] }
+  builder.read_expression(edit input)
+  left = builder.latest()
+  input.expect_token("=")
+  builder.read_expression(edit input)
+  input.expect_end()
+  builder.push_binary(:subtract, left)
+  builder.steps
+}
+
 type Builder { steps: List<Step> }
 
 // What's been read, but is waiting for the end of its last operand. Keeping these in a list, and

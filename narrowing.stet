@@ -1,0 +1,211 @@
+// Narrowing the inputs of equations, by running each of their steps both forward and backward.
+
+part of sorn
+
+// It's kept as the left side minus the right side, which has to be zero.
+pub type Equation { steps: List<Step> }
+
+// Reads two formulas with "=" between them.
+pub fn Equation.parse(text: Str) -> Equation fails ParseError {
+  Equation { steps: syntax.parse_equation(text) }
+}
+
+// Returns the values without some points and gaps that can't be part of any solution of all the
+// equations together. Returns none if it finds that there's no solution. What's left isn't always a
+// solution, since the line may be too coarse to tell.
+//
+// Values that would make an equation divide by zero aren't a solution. Every name in the equations
+// needs a set, even if it's `everything`, and if one of those is flagged then they all will be.
+pub fn NumberLine.narrow<n>(
+  self,
+  equations: [Equation],
+  values: Map<Text, Uncertain<n>>,
+) -> Map<Text, Uncertain<n>>? fails UnknownName {
+  system = System(equations)
+  var sets = @starting_sets(system, values)
+  may_divide_by_zero = sets.any(x => x.may_divide_by_zero)
+  if not @propagate(system, edit sets, List.filled_by(sets.size, at => at)) { return none }
+
+  var narrowed = values
+  for name, at in system.named {
+    narrowed[name] = Uncertain { ..sets[at], may_divide_by_zero }
+  }
+
+  narrowed
+}
+
+// The steps of all the equations, with just one for each name.
+type System {
+  steps: List<Step> = [],
+  named: Map<Text, Size> = Map(),
+  differences: List<Size> = [],
+  // For each step, the steps to look at again when its set shrinks: itself, and those that use it.
+  affected: List<List<Size>> = [],
+}
+
+fn System.new(equations: [Equation]) -> System {
+  var system = System {}
+  for equation in equations {
+    var moved = List<Size>()
+    for step in equation.steps {
+      moved.push(match step {
+        :constant(_) => system.push(step, [])
+        :named(name) => system.step_named(name)
+        :negate(x) => system.push(:negate(moved[x]), [moved[x]])
+        :square(x) => system.push(:square(moved[x]), [moved[x]])
+        :binary(operator, a, b) =>
+          system.push(:binary(operator, moved[a], moved[b]), [moved[a], moved[b]])
+      })
+    }
+
+    system.differences.push(moved[moved.size - 1])
+  }
+
+  system
+}
+
+fn System.push(edit self, take step: Step, operands: [Size]) -> Size {
+  at = @steps.size
+  @steps.push(step)
+  @affected.push([at])
+  for operand in operands { @affected[operand].push(at) }
+  at
+}
+
+fn System.step_named(edit self, name: Str) -> Size {
+  if not @named.has(name) { @named[name] = @push(:named(name), []) }
+  @named[name]
+}
+
+// Returns a set for each step. From here on, each always has the value that its step takes in every
+// solution.
+fn NumberLine.starting_sets<n>(
+  self,
+  system: System,
+  values: Map<Text, Uncertain<n>>,
+) -> List<Uncertain<n>> fails UnknownName {
+  var sets = system.steps.map(step => match step {
+    :constant(value) => @number(value)
+    :named(name) => @value_of(name, values)
+    :negate(_) | :square(_) | :binary(_, _, _) => @everything()
+  })
+
+  for at in system.differences { sets[at] = @holding(Cells<n>.of(zero)) }
+  sets
+}
+
+// Revises the steps in `start`, and then each one that's affected, until no set shrinks. Returns
+// false if one becomes empty.
+fn NumberLine.propagate<n>(self, system: System, edit sets: [Uncertain<n>], start: [Size]) -> Bool {
+  var waiting = Deque<Size>(), is_waiting = List.filled(sets.size, false), shrunk = List<Size>()
+  var arriving = copy start
+  loop {
+    for at in arriving {
+      if not replace(edit is_waiting[at], true) { waiting.push_back(at) }
+    }
+
+    at = waiting.pop_front() else return true
+    is_waiting[at] = false
+    shrunk.clear()
+    @revise(system.steps[at], at, edit sets, edit shrunk)
+    arriving.clear()
+    for changed in shrunk {
+      if sets[changed].is_empty() { return false }
+      arriving.extend(system.affected[changed])
+    }
+  }
+}
+
+// Narrows a step's result to what its operands allow, and each operand to what the others allow.
+// Adds the steps whose sets shrink to `shrunk`.
+fn NumberLine.revise<n>(
+  self,
+  step: Step,
+  at: Size,
+  edit sets: [Uncertain<n>],
+  edit shrunk: List<Size>,
+) {
+  match step {
+    :constant(_) | :named(_) => {}
+    :negate(x) => {
+      restrict(edit sets, at, @negate(sets[x]), edit shrunk)
+      restrict(edit sets, x, @negate(sets[at]), edit shrunk)
+    }
+    :square(x) => {
+      restrict(edit sets, at, @square(sets[x]), edit shrunk)
+      restrict(edit sets, x, @square_roots(sets[at]), edit shrunk)
+    }
+    :binary(operator, a, b) => {
+      restrict(edit sets, at, @apply(operator, sets[a], sets[b]), edit shrunk)
+      restrict(edit sets, a, @left_operands(operator, sets[b], sets[at]), edit shrunk)
+      restrict(edit sets, b, @right_operands(operator, sets[a], sets[at]), edit shrunk)
+    }
+  }
+}
+
+fn restrict<n>(
+  edit sets: [Uncertain<n>],
+  at: Size,
+  allowed: Uncertain<n>,
+  edit shrunk: List<Size>,
+) {
+  cells = sets[at].cells.intersection(allowed.cells)
+  if cells != sets[at].cells {
+    sets[at].cells = cells
+    shrunk.push(at)
+  }
+}
+
+// Returns the values that give one of `results` with some value of `right`.
+fn NumberLine.left_operands<n>(
+  self,
+  operator: Operator,
+  right: Uncertain<n>,
+  results: Uncertain<n>,
+) -> Uncertain<n> {
+  match operator {
+    :add => @subtract(results, right)
+    :subtract => @add(results, right)
+    :multiply => @factors(results, right)
+    :divide => @multiply(results, right.without_zero())
+  }
+}
+
+// Returns the values that give one of `results` with some value of `left`.
+fn NumberLine.right_operands<n>(
+  self,
+  operator: Operator,
+  left: Uncertain<n>,
+  results: Uncertain<n>,
+) -> Uncertain<n> {
+  match operator {
+    :add => @subtract(results, left)
+    :subtract => @subtract(left, results)
+    :multiply => @factors(results, left)
+    :divide => @factors(left, results).without_zero()
+  }
+}
+
+// Returns the values that make one of `products` when they're multiplied by some value of `other`.
+// Division alone would lose solutions, since anything times zero is zero.
+fn NumberLine.factors<n>(self, products: Uncertain<n>, other: Uncertain<n>) -> Uncertain<n> {
+  if products.has_zero() and other.has_zero() { @everything() } else { @divide(products, other) }
+}
+
+// Returns the values, of either sign, whose squares are in `squares`.
+fn NumberLine.square_roots<n>(self, squares: Uncertain<n>) -> Uncertain<n> {
+  // Squares rise with the positive cells, so two binary searches over those find a run's roots.
+  count = @points.last_cell()
+  var roots = squares.cells.intersection(Cells<n>.of(zero))
+  for run in squares.cells.positive().runs() {
+    too_low = count.partition_point(i => @square_of(Run.single(i + 1)).last < run.first)
+    last = count.partition_point(i => @square_of(Run.single(i + 1)).first <= run.last)
+    roots.add(Run { first: too_low + 1, last })
+  }
+
+  @holding(roots.union(roots.negated()))
+}
+
+fn Uncertain.without_zero<n>(self) -> Uncertain<n> {
+  Uncertain { ..self, cells: @cells.without(Cells<n>.of(zero)) }
+}
