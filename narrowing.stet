@@ -10,6 +10,10 @@ pub fn Equation.parse(text: Str) -> Equation fails ParseError {
   Equation { steps: syntax.parse_equation(text) }
 }
 
+// `quick` only passes whole sets through the equations. `thorough` then tries each point and gap of
+// each name by itself, which rules out much more when a name is used twice, as in x^2 - x = 2.
+pub type Effort = quick | thorough
+
 // Returns the values without some points and gaps that can't be part of any solution of all the
 // equations together. Returns none if it finds that there's no solution. What's left isn't always a
 // solution, since the line may be too coarse to tell.
@@ -20,11 +24,13 @@ pub fn NumberLine.narrow<n>(
   self,
   equations: [Equation],
   values: Map<Text, Uncertain<n>>,
+  effort: Effort = :thorough,
 ) -> Map<Text, Uncertain<n>>? fails UnknownName {
   system = System(equations)
   var sets = @starting_sets(system, values)
   may_divide_by_zero = sets.any(x => x.may_divide_by_zero)
   if not @propagate(system, edit sets, List.filled_by(sets.size, at => at)) { return none }
+  if effort == :thorough and not @try_each_cell(system, edit sets) { return none }
 
   var narrowed = values
   for name, at in system.named {
@@ -92,6 +98,30 @@ fn NumberLine.starting_sets<n>(
 
   for at in system.differences { sets[at] = @holding(Cells<n>.of(zero)) }
   sets
+}
+
+// Removes each cell of a name's set that leads to an empty set when it's that name's only cell,
+// until none does. Returns false if a set becomes empty.
+fn NumberLine.try_each_cell<n>(self, system: System, edit sets: [Uncertain<n>]) -> Bool {
+  var trial = copy sets
+  loop {
+    var has_shrunk = false
+    for _, at in system.named {
+      for cell in -@points.last_cell()..=@points.last_cell() {
+        if not sets[at].cells.has(cell) { continue }
+        alone = Cells<n>.of(Run.single(cell))
+        trial.copy_from(sets)
+        trial[at].cells = alone
+        if @propagate(system, edit trial, system.affected[at]) { continue }
+
+        sets[at].cells = sets[at].cells.without(alone)
+        if not @propagate(system, edit sets, system.affected[at]) { return false }
+        has_shrunk = true
+      }
+    }
+
+    if not has_shrunk { return true }
+  }
 }
 
 // Revises the steps in `start`, and then each one that's affected, until no set shrinks. Returns

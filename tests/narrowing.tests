@@ -1,9 +1,9 @@
-import sorn { Equation, NumberLine, Uncertain }
-import ./fixture { Fixture, Shape, one_word, three_words }
-import ./model { Operator, Piece }
+import sorn { Effort, Equation, Formula, NumberLine, Uncertain }
+import ./fixture { Fixture, Shape, fraction, one_word, three_words }
+import ./model { Operator, Piece, Ratio, ratio, zero }
 
 // Equations and inputs are separated by semicolons, and an input is written as "x: [1, 2]".
-fn narrowed(equations: Str, inputs: Str) -> Text {
+fn narrowed(equations: Str, inputs: Str, effort: Effort = :quick) -> Text {
   line = NumberLine<1>.parse("2, 3, 4, 6, 9")
   var values = Map<Text, Uncertain<1>>()
   for input in inputs.split(';') {
@@ -12,7 +12,7 @@ fn narrowed(equations: Str, inputs: Str) -> Text {
   }
 
   parsed = equations.split(';').map(text => Equation.parse(text))
-  answer = line.narrow(parsed, values) else return "no solution"
+  answer = line.narrow(parsed, values, effort) else return "no solution"
   answer.map((name, x) => "{name}: {line.text(x)}").join("; ")
 }
 
@@ -34,6 +34,16 @@ test narrowed {
   "x = y", "x: any; y: 1 or division by zero; z: 1"      => "x: 1 or division by zero; y: 1 or division by zero; z: 1"
 }
 
+test "trying each piece rules out what whole sets can't" {
+  expect narrowed("x * x = 4", "x: any", :quick) == "x: (-inf, 0) or (0, inf)"
+  expect narrowed("x * x = 4", "x: any", :thorough) == "x: -2 or 2"
+  expect narrowed("x * x = -1", "x: any", :thorough) == "no solution"
+  expect narrowed("x + y = 3; x - y = 1", "x: [-9, 9]; y: [-9, 9]", :thorough) == "x: 2; y: 1"
+
+  // The gaps beside 2 stay, and so does all that's above 6, where both x^2 and x + 2 can pass 9.
+  expect narrowed("x^2 - x = 2", "x: any", :thorough) == "x: -1 or (1, 3) or (6, inf)"
+}
+
 test "a name with no set is refused" {
   expect narrowed("x = y", "x: 1") fails sorn.UnknownName { name: "y" }
 }
@@ -52,7 +62,7 @@ fn narrow_pieces<n>(
 ) -> List<Uncertain<n>> {
   names: List<Text> = ["x", "y", "z"]
   values = Map.of_pairs(List.filled_by(3, i => (names[i], fixture.set(inputs[i]))))
-  answer = fixture.line.narrow([Equation.parse(equation)], values)
+  answer = fixture.line.narrow([Equation.parse(equation)], values, :quick)
     else return List.filled(3, fixture.line.nothing())
 
   names.map(name => answer[name])
@@ -91,7 +101,7 @@ test "one operation keeps just the pieces that are in a solution" (
 
 test "either operand is found from every two other pieces" {
   operator = each(Operator.all)
-  fixture = Fixture<1>([model.ratio(2), model.ratio(3)])
+  fixture = Fixture<1>([ratio(2), ratio(3)])
   for known in fixture.pieces {
     for z in fixture.pieces {
       expect_just_the_solutions(fixture, operator, [fixture.pieces, [known], [z]])
@@ -106,4 +116,77 @@ test "the square roots of every piece are found" {
     roots = fixture.pieces.filter(x => x.times(x).overlaps(z))
     expect narrow_pieces(fixture, "x^2 = z", [fixture.pieces, [], [z]])[0] == fixture.set(roots)
   }
+}
+
+type Name = x | y | z
+type Numerator = Int where -13 <= it <= 13
+type Denominator = Int where 1 <= it <= 5
+type Move = before(Name, Operator) | after(Operator, Name) | negate | square | cube
+type Moves = List<Move> where it.size <= 6
+
+// A formula's text, beside its exact value at the planted solution.
+data Planted { text: Text, value: Ratio }
+
+fn joined(a: Planted, operator: Operator, b: Planted) -> Planted? {
+  value = match operator {
+    :add => a.value.plus(b.value)
+    :subtract => a.value.plus(b.value.negated())
+    :multiply => a.value.times(b.value)
+    :divide if b.value == zero => return none
+    :divide => a.value.times(b.value.inverted())
+  }
+
+  Planted { text: "({a.text} {symbol(operator)} {b.text})", value }
+}
+
+// It leaves out a move that would divide by zero, or go on from a number too large for the model.
+fn plant(moves: Moves, solution: [Ratio]) -> Planted {
+  names = Name.all.map(name => Planted { text: name.name, value: solution[Int(name)] })
+  var formula = names[0]
+  for move in moves {
+    value = formula.value
+    if max(value.above.abs(), value.below) > 1_000_000 { break }
+    formula = match move {
+      :before(name, operator) => joined(names[Int(name)], operator, formula) else continue
+      :after(operator, name) => joined(formula, operator, names[Int(name)]) else continue
+      :negate => Planted { text: "(-{formula.text})", value: value.negated() }
+      :square => Planted { text: "({formula.text}^2)", value: value.times(value) }
+      :cube => Planted { text: "({formula.text}^3)", value: value.times(value).times(value) }
+    }
+  }
+
+  formula
+}
+
+test "a planted solution is never lost, and nothing is added" (
+  parts: [(Numerator, Denominator); 3],
+  shapes: [Shape; 3],
+  sides: [Moves; 2],
+  effort: Effort,
+) {
+  fixture = one_word()
+  line = fixture.line
+  solution = parts.map(((above, below)) => ratio(above, below))
+  var values = Map<Text, Uncertain<1>>()
+  for i, name in Name.all {
+    values[name.name] =
+      line.union(fixture.set(fixture.pick(shapes[i])), line.number(fraction(solution[i])))
+  }
+
+  formulas = sides.map(moves => plant(moves, solution))
+  for formula in formulas {
+    expect line.contains(
+      line.evaluate(Formula.parse(formula.text), values),
+      fraction(formula.value),
+    )
+  }
+
+  equations = formulas.map(formula => Equation.parse("{formula.text} = {fraction(formula.value)}"))
+  answer = line.narrow(equations, values, effort) else panic("the solution was lost")
+  for i, name in Name.all {
+    expect line.contains(answer[name.name], fraction(solution[i]))
+    expect line.union(answer[name.name], values[name.name]) == values[name.name]
+  }
+
+  expect line.narrow(equations, answer, effort) == answer
 }
