@@ -4,20 +4,30 @@
 part of sorn
 
 pub fn NumberLine.negate<n>(self, x: Uncertain<n>) -> Uncertain<n> {
+  claim result.may_divide_by_zero == x.may_divide_by_zero
+
   @derived(x.cells.negated(), x, x)
 }
 
 pub fn NumberLine.add<n>(self, a: Uncertain<n>, b: Uncertain<n>) -> Uncertain<n> {
+  claim result.may_divide_by_zero == (a.may_divide_by_zero or b.may_divide_by_zero)
+  claim never allocates
+
   var cells = Cells<n>.empty()
   @sums.combine(a.cells, b.cells, 0, edit cells)
   @derived(cells, a, b)
 }
 
 pub fn NumberLine.subtract<n>(self, a: Uncertain<n>, b: Uncertain<n>) -> Uncertain<n> {
+  claim result.may_divide_by_zero == (a.may_divide_by_zero or b.may_divide_by_zero)
+
   @add(a, @negate(b))
 }
 
 pub fn NumberLine.multiply<n>(self, a: Uncertain<n>, b: Uncertain<n>) -> Uncertain<n> {
+  claim result.may_divide_by_zero == (a.may_divide_by_zero or b.may_divide_by_zero)
+  claim never allocates
+
   // The table only has positive numbers, so each pair of signs is multiplied by its magnitudes.
   one = @points.cell_of_one()
   (a_above, a_below) = (a.cells.positive(), a.cells.negated().positive())
@@ -34,10 +44,15 @@ pub fn NumberLine.multiply<n>(self, a: Uncertain<n>, b: Uncertain<n>) -> Uncerta
 // Divides by all of b's values but zero, and flags the result if b has that. It's as tight as a
 // table of its own would be, since a reciprocal is never widened.
 pub fn NumberLine.divide<n>(self, a: Uncertain<n>, b: Uncertain<n>) -> Uncertain<n> {
+  claim result.may_divide_by_zero == (b.has_zero() or a.may_divide_by_zero or b.may_divide_by_zero)
+  claim never allocates
+
   @multiply(a, @reciprocal(b))
 }
 
 pub fn NumberLine.reciprocal<n>(self, x: Uncertain<n>) -> Uncertain<n> {
+  claim result.may_divide_by_zero == (x.has_zero() or x.may_divide_by_zero)
+
   // Each side of zero is mirrored around its own 1 or -1.
   one = @points.cell_of_one()
   var cells = Cells<n>.empty()
@@ -52,6 +67,8 @@ pub fn NumberLine.reciprocal<n>(self, x: Uncertain<n>) -> Uncertain<n> {
 
 // This is tighter than multiplying x by itself, which lets the two factors differ.
 pub fn NumberLine.square<n>(self, x: Uncertain<n>) -> Uncertain<n> {
+  claim result.may_divide_by_zero == x.may_divide_by_zero
+
   var cells = Cells<n>.empty()
   for run in x.cells.union(x.cells.negated()).positive().runs() { cells.add(@square_of(run)) }
   if x.has_zero() { cells.add(zero) }

@@ -134,10 +134,14 @@ pub fn Uncertain.is_empty<n>(self) -> Bool { @cells.is_empty() }
 pub fn Uncertain.has_zero<n>(self) -> Bool { @cells.has(0) }
 
 pub fn NumberLine.union<n>(self, a: Uncertain<n>, b: Uncertain<n>) -> Uncertain<n> {
+  claim result.may_divide_by_zero == (a.may_divide_by_zero or b.may_divide_by_zero)
+
   @derived(a.cells.union(b.cells), a, b)
 }
 
 pub fn NumberLine.intersection<n>(self, a: Uncertain<n>, b: Uncertain<n>) -> Uncertain<n> {
+  claim result.may_divide_by_zero == (a.may_divide_by_zero or b.may_divide_by_zero)
+
   @derived(a.cells.intersection(b.cells), a, b)
 }
 

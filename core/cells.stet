@@ -23,6 +23,11 @@ pub Cells is Equal
 // Returns the highest cell that fits in this many words, which is also the bit of cell 0.
 pub fn highest_cell(words: Size) -> Int { 32 * words - 1 }
 
+pub spec fn Cells.holds<n>(self, cell: Int) -> Bool {
+  bit = cell + 32 * n - 1
+  0 <= bit < 64 * n - 1 and has_bit(@words[bit / 64], bit % 64)
+}
+
 pub fn Cells.empty<n>() -> Cells<n> { Cells { words: [0; n] } }
 
 pub inline fn Cells.of<n>(run: Run) -> Cells<n> {
@@ -35,6 +40,7 @@ pub fn Cells.is_empty<n>(self) -> Bool { @words.all(word => word == 0) }
 
 pub inline fn Cells.has<n>(self, cell: Int) -> Bool {
   require -highest_cell(n) <= cell <= highest_cell(n)
+  claim result == @holds(cell)
 
   bit = cell + highest_cell(n)
   (@words[bit >> 6] >> (bit & 63)) & 1 == 1
@@ -42,11 +48,19 @@ pub inline fn Cells.has<n>(self, cell: Int) -> Bool {
 
 pub inline fn Cells.add<n>(edit self, run: Run) {
   require -highest_cell(n) <= run.first <= run.last <= highest_cell(n)
+  claim every cell: Int { @holds(cell) == ((old self).holds(cell) or run.first <= cell <= run.last) }
 
   low = run.first + highest_cell(n)
   high = run.last + highest_cell(n)
   var mask = bits_from(low & 63)
   for index in (low >> 6)..(high >> 6) {
+    invariant every k in 0..64 { has_bit(mask, k) == (low <= 64 * index + k) }
+    invariant every at in 0..n {
+      every k in 0..64 {
+        has_bit(@words[at], k) == (has_bit((old @words)[at], k) or (at < index and low <= 64 * at + k))
+      }
+    }
+
     @words[index] |= mask
     mask = u64.max_value()
   }
@@ -56,23 +70,37 @@ pub inline fn Cells.add<n>(edit self, run: Run) {
 
 type Bit = Int where 0 <= it < 64
 
-fn bits_from(bit: Bit) -> u64 { u64.max_value() <<% bit }
+fn bits_from(bit: Bit) -> u64 {
+  claim every k in 0..64 { has_bit(result, k) == (k >= bit) }
 
-fn bits_through(bit: Bit) -> u64 { u64.max_value() >> (63 - bit) }
+  u64.max_value() <<% bit
+}
+
+fn bits_through(bit: Bit) -> u64 {
+  claim every k in 0..64 { has_bit(result, k) == (k <= bit) }
+
+  u64.max_value() >> (63 - bit)
+}
 
 pub fn Cells.union<n>(self, other: Cells<n>) -> Cells<n> {
+  claim every cell: Int { result.holds(cell) == (@holds(cell) or other.holds(cell)) }
+
   var words = @words
   for index in 0..n { words[index] |= other.words[index] }
   Cells { words }
 }
 
 pub fn Cells.intersection<n>(self, other: Cells<n>) -> Cells<n> {
+  claim every cell: Int { result.holds(cell) == (@holds(cell) and other.holds(cell)) }
+
   var words = @words
   for index in 0..n { words[index] &= other.words[index] }
   Cells { words }
 }
 
 pub fn Cells.without<n>(self, other: Cells<n>) -> Cells<n> {
+  claim every cell: Int { result.holds(cell) == (@holds(cell) and not other.holds(cell)) }
+
   var words = @words
   for index in 0..n { words[index] &= ~other.words[index] }
   Cells { words }

@@ -26,6 +26,8 @@ pub InvalidFraction is Shown {
 }
 
 pub fn Fraction.new(numerator: Numerator, denominator: Denominator = 1) -> Fraction {
+  claim result.numerator * denominator == numerator * result.denominator
+
   divisor = numerator.gcd(denominator)
   Fraction { numerator: numerator / divisor, denominator: denominator / divisor }
 }
@@ -67,6 +69,7 @@ pub fn Fraction.abs(self) -> Fraction {
 
 pub fn Fraction.reciprocal(self) -> Fraction {
   require @numerator != 0
+  claim result.numerator * @numerator == result.denominator * @denominator
 
   Fraction { numerator: @numerator.sign() * @denominator, denominator: @numerator.abs() }
 }
@@ -89,6 +92,10 @@ pub fn Fraction.is_below(self, other: Fraction) -> Bool {
 pub type Wide { numerator: i128, denominator: i128 } where denominator > 0
 
 pub fn sum(a: Fraction, b: Fraction) -> Wide {
+  claim never panics
+  claim result.numerator == a.numerator * b.denominator + b.numerator * a.denominator
+  claim result.denominator == a.denominator * b.denominator
+
   Wide {
     numerator: i128(a.numerator) * b.denominator + i128(b.numerator) * a.denominator,
     denominator: i128(a.denominator) * b.denominator,
@@ -96,6 +103,10 @@ pub fn sum(a: Fraction, b: Fraction) -> Wide {
 }
 
 pub fn product(a: Fraction, b: Fraction) -> Wide {
+  claim never panics
+  claim result.numerator == a.numerator * b.numerator
+  claim result.denominator == a.denominator * b.denominator
+
   Wide {
     numerator: i128(a.numerator) * b.numerator,
     denominator: i128(a.denominator) * b.denominator,
@@ -104,6 +115,10 @@ pub fn product(a: Fraction, b: Fraction) -> Wide {
 
 // Returns -1, 0 or 1, as this number is below, equal to or above `other`.
 pub fn Wide.compare(self, other: Fraction) -> Int {
+  spec difference = @numerator * other.denominator - other.numerator * @denominator
+
+  claim result == if difference < 0 { -1 } else if difference == 0 { 0 } else { 1 }
+
   if Int.of(@numerator) is some(numerator) and Int.of(@denominator) is some(denominator) {
     left = i128(numerator) * other.denominator
     right = i128(other.numerator) * denominator
