@@ -4,6 +4,7 @@
 part of sorn
 
 pub fn NumberLine.negate<n>(self, x: Uncertain<n>) -> Uncertain<n> {
+  claim every cell: Int { result.cells.holds(cell) == x.cells.holds(-cell) }
   claim result.may_divide_by_zero == x.may_divide_by_zero
 
   @derived(x.cells.negated(), x, x)

@@ -131,7 +131,11 @@ pub fn NumberLine.read<n>(self, text: Str) -> Uncertain<n> fails InvalidRange | 
 
 pub fn Uncertain.is_empty<n>(self) -> Bool { @cells.is_empty() }
 
-pub fn Uncertain.has_zero<n>(self) -> Bool { @cells.has(0) }
+pub fn Uncertain.has_zero<n>(self) -> Bool {
+  claim result == @cells.holds(0)
+
+  @cells.has(0)
+}
 
 pub fn NumberLine.union<n>(self, a: Uncertain<n>, b: Uncertain<n>) -> Uncertain<n> {
   claim result.may_divide_by_zero == (a.may_divide_by_zero or b.may_divide_by_zero)

@@ -48,7 +48,9 @@ pub inline fn Cells.has<n>(self, cell: Int) -> Bool {
 
 pub inline fn Cells.add<n>(edit self, run: Run) {
   require -highest_cell(n) <= run.first <= run.last <= highest_cell(n)
-  claim every cell: Int { @holds(cell) == ((old self).holds(cell) or run.first <= cell <= run.last) }
+  claim every cell: Int {
+    @holds(cell) == ((old self).holds(cell) or run.first <= cell <= run.last)
+  }
 
   low = run.first + highest_cell(n)
   high = run.last + highest_cell(n)
@@ -57,7 +59,8 @@ pub inline fn Cells.add<n>(edit self, run: Run) {
     invariant every k in 0..64 { has_bit(mask, k) == (low <= 64 * index + k) }
     invariant every at in 0..n {
       every k in 0..64 {
-        has_bit(@words[at], k) == (has_bit((old @words)[at], k) or (at < index and low <= 64 * at + k))
+        has_bit(@words[at], k)
+          == (has_bit((old @words)[at], k) or (at < index and low <= 64 * at + k))
       }
     }
 
@@ -99,7 +102,9 @@ pub fn Cells.intersection<n>(self, other: Cells<n>) -> Cells<n> {
 }
 
 pub fn Cells.without<n>(self, other: Cells<n>) -> Cells<n> {
-  claim every cell: Int { result.holds(cell) == (@holds(cell) and not other.holds(cell)) }
+  claim every cell: Int {
+    result.holds(cell) == (@holds(cell) and not other.holds(cell))
+  }
 
   var words = @words
   for index in 0..n { words[index] &= ~other.words[index] }
@@ -108,8 +113,19 @@ pub fn Cells.without<n>(self, other: Cells<n>) -> Cells<n> {
 
 // Reverses the bits, and then shifts them down to put the unused one back on top.
 pub fn Cells.negated<n>(self) -> Cells<n> {
+  claim every cell: Int { result.holds(cell) == @holds(-cell) }
+
   var words = [u64(0); n], carry: u64 = 0
   for index, word in @words {
+    invariant every k in 0..64 {
+      has_bit(carry, k) == (k == 63 and index > 0 and has_bit(@words[index - 1], 63))
+    }
+
+    invariant every at in n - index..n {
+      (every k in 0..63 { has_bit(words[at], k) == has_bit(@words[n - 1 - at], 62 - k) })
+        and has_bit(words[at], 63) == (at < n - 1 and has_bit(@words[n - 2 - at], 63))
+    }
+
     reversed = word.reverse_bits()
     words[n - 1 - index] = (reversed >> 1) | carry
     carry = reversed <<% 63
