@@ -59,6 +59,13 @@ test "sets of several ranges give just what the model does" (
   expect_model(large, operator, large.pick(a), large.pick(b))
 }
 
+test "a line of 1,023 pieces gives what the model does" (picks: List<(Operator, u16, u16)>) {
+  fixture = Fixture<16>(List.filled_by(127, i => ratio(i + 9, 8)))
+  for (operator, a, b) in picks {
+    expect_model(fixture, operator, [fixture.pieces[a % 1_023]], [fixture.pieces[b % 1_023]])
+  }
+}
+
 type Part = Int where 1 <= it <= 40
 
 test "any chosen fractions give what the model does" (

@@ -1,4 +1,6 @@
+import sim
 import sorn { Denominator, Fraction, NumberLine, Numerator, Range }
+import tasks
 
 fn small_line() -> NumberLine<1> { NumberLine<1>.parse("2, 10") }
 
@@ -58,6 +60,28 @@ test "a line only owns the sets of lines with the same points" {
   x = small_line().everything()
   expect NumberLine<1>.parse("0.1, -2").owns(x)
   expect not NumberLine<1>.parse("3, 10").owns(x)
+}
+
+test "a set from another line is never misread" {
+  sim.allow_panics(3)
+  line = small_line()
+  foreign = NumberLine<1>.parse("3, 10").read("3")
+  expect tasks.isolated(() => line.text(line.everything())) succeeds
+  expect tasks.isolated(() => line.text(foreign)) fails tasks.StopReport { .. }
+  expect tasks.isolated(() => line.add(line.everything(), foreign)) fails tasks.StopReport { .. }
+  expect tasks.isolated(() => line.divide(foreign, line.everything())) fails tasks.StopReport { .. }
+}
+
+fn complaint(chosen: Str, set: Str) -> Text {
+  _ = NumberLine<1>.parse(chosen).read(set) catch e { return "{e}" }
+  "none"
+}
+
+test complaint {
+  "2, 3, 4, 5, 6, 7, 8, 9", "1" => "these fractions need a NumberLine<2>"
+  "2,,3", "1"                   => "'' isn't a number such as 7, -0.25 or 3/2 whose two parts fit in 63 bits"
+  "2", "[2, 1]"                 => "the range [2, 1] holds no number"
+  "2", "[1, 2"                  => "'[1, 2' isn't a range such as [1, 2) or (-inf, 0]"
 }
 
 test "union and intersection keep ends apart, and keep the flag" {
