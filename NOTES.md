@@ -5,6 +5,8 @@
   the two outermost gaps have no end. So 1/0 adds no value to a result, and only raises the flag.
 - **Are 1 and -1 always exact?** Here they are, like 0, even if the caller doesn't choose them. The
   reciprocals are mirrored around them.
+- **Should narrowing flag a division in its equations?** Here it doesn't. Values that divide by zero
+  aren't a solution, so they're removed. Only flags that the inputs already had come back.
 
 ## Rules that must always hold
 1. Every possible true result is in the set that comes back.
@@ -15,3 +17,14 @@
 5. Narrowing never removes a number that takes part in a solution, and never adds one.
 6. Every number is in exactly one point or gap, and each point's negative and reciprocal are points.
    Nothing is rounded to make that so.
+
+## Other rules
+- A range that holds no number, such as [2, 1] or (1, 1), is refused.
+- A division by a set that has zero is flagged even if the dividend is empty, and an intersection
+  keeps the flag of either operand.
+- If any name in the equations is flagged, narrowing flags all of them. It returns the other names'
+  sets unchanged, even empty ones.
+- In a formula, -x^2 is -(x^2), a power is a whole number from 1 up, and x^2^3 is refused. A name has
+  ASCII letters, digits and underscores, and doesn't begin with a digit.
+- In a formula, one number divided by another is worked out exactly, if it fits. So 2/3 * x uses the
+  fraction 2/3, while x * 2/3 multiplies and then divides.
