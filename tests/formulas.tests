@@ -1,4 +1,6 @@
-import sorn { Formula, NumberLine, Uncertain }
+import sorn { Formula, Fraction, NumberLine, Uncertain }
+import ./fixture { fraction }
+import ./model { Operator, Ratio, ratio, symbol }
 
 fn value(text: Str) -> Text {
   line = NumberLine<2>.parse("2, 3, 4, 5, 6, 8, 9, 16, 32, 11/7")
@@ -62,4 +64,93 @@ test "a failure says where it is" {
 
 test "nesting has no limit" {
   expect value("{"-(".repeat(5_000)}x{")".repeat(5_000)}") == "[-1, 2]"
+}
+
+test "every power of two that fits is exact" {
+  line = NumberLine<8>(List.filled_by(62, i => Fraction(1 << (i + 1))))
+  for exponent in 1..=62 {
+    for base in [2, -2] {
+      power = line.evaluate(Formula.parse("({base})^{exponent}"), Map())
+      expect line.text(power) == "{base.pow(exponent)}"
+    }
+  }
+}
+
+test "the highest powers keep their sign" {
+  expect value("(-1)^{u64.max_value()}") == "-1" and value("(-1)^{u64.max_value() - 1}") == "1"
+  expect value("far_1^{u64.max_value()}") == "(-inf, -32) or (32, inf)"
+  expect value("2^18446744073709551616") fails sorn.ParseError { .. }
+}
+
+test "one constant divided by another has the right sign" {
+  (above, below) = (each(-2, -1, 0, 1, 2), each(-6, -2, -1, 1, 2, 6))
+  expect value("{above}/{below}") == "{fraction(ratio(above, below))}"
+}
+
+// It's a formula as a tree, which can be written out and worked out without the package.
+type Tree = whole(Digit) | minus(Tree) | power(Tree, Exponent) | joined(Operator, Tree, Tree)
+type Digit = Int where 0 <= it <= 9
+type Exponent = Int where 1 <= it <= 12
+
+fn Tree.binding(self) -> Int {
+  match self {
+    :joined(:add | :subtract, _, _) => 1
+    :joined(:multiply | :divide, _, _) => 2
+    :minus(_) => 3
+    :power(_, _) => 4
+    :whole(_) => 5
+  }
+}
+
+// Writes only the parentheses that are needed where something has to bind this tightly.
+fn Tree.written(self, binding: Int = 1) -> Text {
+  text = match self {
+    :whole(digit) => "{digit}"
+    :minus(x) => "-{x.written(3)}"
+    :power(x, exponent) => "{x.written(5)}^{exponent}"
+    :joined(operator, a, b) =>
+      "{a.written(@binding())} {symbol(operator)} {b.written(@binding() + 1)}"
+  }
+
+  if @binding() < binding { "({text})" } else { text }
+}
+
+// Returns none if it divides by zero, or goes on from a number that's too large for the model.
+fn Tree.exact(self) -> Ratio? {
+  match self {
+    :whole(digit) => ratio(digit)
+    :minus(x) => (try x.exact()).negated()
+    :power(x, exponent) => {
+      base = try x.exact()
+      var power = base
+      for _ in 1..exponent { power = try if_small(power.times(base)) }
+      power
+    }
+    :joined(operator, a, b) => if_small(try operator.result(try a.exact(), try b.exact()))
+  }
+}
+
+fn if_small(x: Ratio) -> Ratio? {
+  if max(x.above.abs(), x.below) > 1_000_000 { none } else { x }
+}
+
+fn Tree.parts(self) -> List<Tree> {
+  below = match self {
+    :whole(_) => List<Tree>()
+    :minus(x) | :power(x, _) => x.parts()
+    :joined(_, a, b) => a.parts() + b.parts()
+  }
+
+  below + [self]
+}
+
+test "a formula is exact on a line that has the value of each of its parts" (tree: Tree) {
+  exact = tree.exact() else return
+  parts = tree.parts().flat_map(part => match part {
+    :power(x, exponent) => List.filled_by(exponent, i => Tree.power(x, i + 1))
+    else => List.filled(1, part)
+  })
+
+  line = NumberLine<64>(parts.filter_map(part => part.exact()).map(fraction))
+  expect line.text(line.evaluate(Formula.parse(tree.written()), Map())) == "{fraction(exact)}"
 }

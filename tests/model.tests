@@ -90,6 +90,24 @@ pub fn pieces(chosen: [Ratio]) -> List<Piece> {
 
 pub type Operator = add | subtract | multiply | divide
 
+pub table symbol(operator: Operator) -> Str {
+  :add      => "+"
+  :subtract => "-"
+  :multiply => "*"
+  :divide   => "/"
+}
+
+// Returns none if it divides by zero.
+pub fn Operator.result(self, a: Ratio, b: Ratio) -> Ratio? {
+  match self {
+    :add => a.plus(b)
+    :subtract => a.plus(b.negated())
+    :multiply => a.times(b)
+    :divide if b == zero => none
+    :divide => a.times(b.inverted())
+  }
+}
+
 // Returns every result of the operator for two pieces, or none if it has no result.
 pub fn Operator.image(self, a: Piece, b: Piece) -> Piece? {
   match self {

@@ -1,6 +1,6 @@
 import sorn { Effort, Equation, Formula, NumberLine, Uncertain }
 import ./fixture { Fixture, Shape, fraction, one_word, three_words }
-import ./model { Operator, Piece, Ratio, ratio, zero }
+import ./model { Operator, Piece, Ratio, ratio, symbol }
 
 // Equations and inputs are separated by semicolons, and an input is written as "x: [1, 2]".
 fn narrowed(equations: Str, inputs: Str, effort: Effort = :quick) -> Text {
@@ -68,13 +68,6 @@ fn narrow_pieces<n>(
   names.map(name => answer[name])
 }
 
-table symbol(operator: Operator) -> Str {
-  :add      => "+"
-  :subtract => "-"
-  :multiply => "*"
-  :divide   => "/"
-}
-
 fn expect_just_the_solutions<n>(fixture: Fixture<n>, operator: Operator, inputs: [List<Piece>; 3]) {
   var used = [List<Piece>(), List<Piece>(), List<Piece>()]
   for x in inputs[0] {
@@ -128,14 +121,7 @@ type Moves = List<Move> where it.size <= 6
 data Planted { text: Text, value: Ratio }
 
 fn joined(a: Planted, operator: Operator, b: Planted) -> Planted? {
-  value = match operator {
-    :add => a.value.plus(b.value)
-    :subtract => a.value.plus(b.value.negated())
-    :multiply => a.value.times(b.value)
-    :divide if b.value == zero => return none
-    :divide => a.value.times(b.value.inverted())
-  }
-
+  value = try operator.result(a.value, b.value)
   Planted { text: "({a.text} {symbol(operator)} {b.text})", value }
 }
 
