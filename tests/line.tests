@@ -1,6 +1,8 @@
 import sim
-import sorn { Denominator, Fraction, NumberLine, Numerator, Range }
+import sorn { Denominator, Equation, Formula, Fraction, NumberLine, Numerator, Range, Uncertain }
 import tasks
+import ./fixture { Fixture }
+import ./model { Operator, ratio }
 
 fn small_line() -> NumberLine<1> { NumberLine<1>.parse("2, 10") }
 
@@ -62,14 +64,69 @@ test "a line only owns the sets of lines with the same points" {
   expect not NumberLine<1>.parse("3, 10").owns(x)
 }
 
+// Each place where a set can be given to a line.
+type Use =
+  | ranges
+  | text
+  | contains
+  | negate
+  | reciprocal
+  | square
+  | left(Operator)
+  | right(Operator)
+  | union_left
+  | union_right
+  | intersection_left
+  | intersection_right
+  | evaluate
+  | narrow
+
+fn give(fixture: Fixture<1>, x: Uncertain<1>, use: Use) {
+  line = fixture.line
+  own = line.everything()
+  var values = Map<Text, Uncertain<1>>()
+  values["x"] = x
+  match use {
+    :ranges => _ = line.ranges(x)
+    :text => _ = line.text(x)
+    :contains => _ = line.contains(x, Fraction(3))
+    :negate => _ = line.negate(x)
+    :reciprocal => _ = line.reciprocal(x)
+    :square => _ = line.square(x)
+    :left(operator) => _ = fixture.apply(operator, x, own)
+    :right(operator) => _ = fixture.apply(operator, own, x)
+    :union_left => _ = line.union(x, own)
+    :union_right => _ = line.union(own, x)
+    :intersection_left => _ = line.intersection(x, own)
+    :intersection_right => _ = line.intersection(own, x)
+    // These two do no arithmetic on x, which would notice the wrong line for them.
+    :evaluate => _ = line.evaluate(Formula.parse("x"), values)
+    :narrow => _ = line.narrow([Equation.parse("1 = 2"), Equation.parse("x = 3")], values)
+  }
+}
+
 test "a set from another line is never misread" {
-  sim.allow_panics(3)
-  line = small_line()
+  sim.allow_panics(1)
+  plain: List<Use> = [
+    :ranges,
+    :text,
+    :contains,
+    :negate,
+    :reciprocal,
+    :square,
+    :union_left,
+    :union_right,
+    :intersection_left,
+    :intersection_right,
+    :evaluate,
+    :narrow,
+  ]
+
+  use = each(plain + Operator.all.flat_map(operator => [Use.left(operator), :right(operator)]))
+  fixture = Fixture<1>([ratio(2), ratio(10)])
   foreign = NumberLine<1>.parse("3, 10").read("3")
-  expect tasks.isolated(() => line.text(line.everything())) succeeds
-  expect tasks.isolated(() => line.text(foreign)) fails tasks.StopReport { .. }
-  expect tasks.isolated(() => line.add(line.everything(), foreign)) fails tasks.StopReport { .. }
-  expect tasks.isolated(() => line.divide(foreign, line.everything())) fails tasks.StopReport { .. }
+  expect tasks.isolated(() => give(fixture, fixture.line.read("3"), use)) succeeds
+  expect tasks.isolated(() => give(fixture, foreign, use)) fails tasks.StopReport { .. }
 }
 
 fn complaint(chosen: Str, set: Str) -> Text {
