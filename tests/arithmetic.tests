@@ -66,6 +66,21 @@ test "a line of 1,023 pieces gives what the model does" (picks: List<(Operator, 
   }
 }
 
+test "a line of 4,095 pieces gives what the model does, all along it" {
+  fixture = Fixture<64>(List.filled_by(511, i => ratio(i + 2)))
+  line = fixture.line
+  expect line.text(line.add(line.read("100"), line.read("200"))) == "300"
+
+  // The strides are odd, so that both points and gaps are chosen.
+  for operator in Operator.all {
+    for a in 0..4_095 by 89 {
+      for b in 0..4_095 by 273 {
+        expect_model(fixture, operator, [fixture.pieces[a]], [fixture.pieces[b]])
+      }
+    }
+  }
+}
+
 type Part = Int where 1 <= it <= 40
 
 test "any chosen fractions give what the model does" (

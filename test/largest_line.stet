@@ -1,0 +1,53 @@
+// Calculates on the largest line that's allowed, whose 65,535 positive cells use every bit of a
+// table's entries. It takes about 3 GB of memory.
+
+import sorn { Equation, Formula, Fraction, NumberLine, Uncertain }
+
+// The exact points are the whole numbers up to this one, with their negatives and reciprocals.
+const highest = 16_384
+
+// Returns the point or the gap that holds above / below, both of which are positive.
+fn piece(above: Int, below: Int) -> Text {
+  if above >= below {
+    whole = above / below
+    if above > highest * below { return "({highest}, inf)" }
+    return if above % below == 0 { "{whole}" } else { "({whole}, {whole + 1})" }
+  }
+
+  parts = below / above
+  if below > highest * above { return "(0, 1/{highest})" }
+  if below % above == 0 { "1/{parts}" } else { "(1/{parts + 1}, {Fraction(1, parts)})" }
+}
+
+fn check(what: Str, actual: Str, expected: Str) {
+  if actual != expected { panic("{what} gave {actual}, and not {expected}") }
+}
+
+fn main() {
+  line = NumberLine<2_048>(List.filled_by(highest - 1, i => Fraction(i + 2)))
+
+  // These reach the first and last rows of both tables, and both sides of each power of two.
+  var wholes: List<Int> = [1, 3, 100, 200, 5_000, 12_345]
+  for bits in 1..=14 { wholes.extend([(1 << bits) - 1, 1 << bits]) }
+  points = wholes.flat_map(whole => [(whole, 1), (1, whole)])
+  for (a, b) in points {
+    for (c, d) in points {
+      (x, y) = (line.number(Fraction(a, b)), line.number(Fraction(c, d)))
+      check("{a}/{b} + {c}/{d}", line.text(line.add(x, y)), piece(a * d + c * b, b * d))
+      check("{a}/{b} * {c}/{d}", line.text(line.multiply(x, y)), piece(a * c, b * d))
+      check("{a}/{b} / {c}/{d}", line.text(line.divide(x, y)), piece(a * d, b * c))
+      if a * d > c * b {
+        check("{a}/{b} - {c}/{d}", line.text(line.subtract(x, y)), piece(a * d - c * b, b * d))
+      }
+    }
+  }
+
+  var values = Map<Text, Uncertain<2_048>>()
+  values["x"] = line.read("(-inf, -16384) or (16000, 16383]")
+  far = line.evaluate(Formula.parse("1 / (x + 1)"), values)
+  check("1 / (x + 1)", line.text(far), "(-1/16383, 0) or [1/16384, 1/16001)")
+
+  values["x"] = line.everything()
+  roots = line.narrow([Equation.parse("x^2 = 16129")], values, :quick) else panic("no roots")
+  check("x^2 = 16129", line.text(roots["x"]), "-127 or 127")
+}
