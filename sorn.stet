@@ -10,6 +10,7 @@ import ./core/fraction
 import ./core/operation { Operation, max_cell }
 import ./core/points { Points }
 import ./core/range
+import ./core/rational
 import ./core/syntax { Operator, Step }
 
 pub type Fraction = fraction.Fraction
@@ -20,6 +21,9 @@ pub type Range = range.Range
 pub type End = range.End
 pub type InvalidRange = range.InvalidRange
 pub type ParseError = scan.ParseError
+
+// Only claims can use this.
+pub type Rational = rational.Rational
 
 // The real numbers, divided into exact points and the open gaps between them. Each of its uncertain
 // numbers takes n words of 64 bits, and each word has room for about 8 chosen fractions.

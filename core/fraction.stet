@@ -1,6 +1,9 @@
 // Exact fractions, and exact comparisons with their sums and products.
 
+part proofs/lowest_terms
+
 import big { Integer, Nat }
+import ./rational { Rational, order }
 
 // The lowest Int is left out, because it has no negative.
 pub type Numerator = Int where it > Int.min_value()
@@ -8,8 +11,26 @@ pub type Denominator = Int where it > 0
 
 // A fraction in lowest terms, so that `==` compares values.
 pub type Fraction { pub readonly numerator: Numerator, pub readonly denominator: Denominator }
+  claim are_coprime(@numerator, @denominator)
 
 pub Fraction is Equal
+
+pub spec fn Fraction.value(self) -> Rational { Rational { above: @numerator, below: @denominator } }
+
+spec fn are_coprime(a: Int, b: Int) -> Bool {
+  every divisor: Int {
+    if divisor > 1 { a % divisor != 0 or b % divisor != 0 }
+  }
+}
+
+pub proof fn equal_values_are_equal(a: Fraction, b: Fraction) {
+  claim (order(a.value(), b.value()) == 0) == (a == b)
+
+  if order(a.value(), b.value()) == 0 {
+    denominator_is_least(a, b)
+    denominator_is_least(b, a)
+  }
+}
 
 pub Fraction is Shown {
   fn text(self) -> Text {
@@ -29,6 +50,7 @@ pub fn Fraction.new(numerator: Numerator, denominator: Denominator = 1) -> Fract
   claim result.numerator * denominator == numerator * result.denominator
 
   divisor = numerator.gcd(denominator)
+  proof quotients_are_coprime(numerator, denominator)
   Fraction { numerator: numerator / divisor, denominator: denominator / divisor }
 }
 
@@ -56,10 +78,12 @@ fn reduced(numerator: Nat, denominator: Nat) -> Fraction? {
   divisor = numerator.gcd(denominator)
   above = try (try numerator.div_rem(divisor)).quotient.to_integer().to_int()
   below = try (try denominator.div_rem(divisor)).quotient.to_integer().to_int()
-  Fraction { numerator: try Numerator.of(above), denominator: try Denominator.of(below) }
+  Fraction(try Numerator.of(above), try Denominator.of(below))
 }
 
 pub fn Fraction.negated(self) -> Fraction {
+  claim result.value() == @value().negated()
+
   Fraction { numerator: -@numerator, denominator: @denominator }
 }
 
@@ -70,20 +94,33 @@ pub fn Fraction.abs(self) -> Fraction {
 pub fn Fraction.reciprocal(self) -> Fraction {
   require @numerator != 0
   claim result.numerator * @numerator == result.denominator * @denominator
+  claim result.value() == @value().reciprocal()
 
   Fraction { numerator: @numerator.sign() * @denominator, denominator: @numerator.abs() }
 }
 
 // Returns none if `other` is zero, or if the quotient doesn't fit.
 pub fn Fraction.checked_div(self, other: Fraction) -> Fraction? {
+  claim if result is some(quotient) {
+    other.numerator != 0
+      and quotient.numerator * other.numerator * @denominator
+        == @numerator * other.denominator * quotient.denominator
+  }
+
   if other.numerator == 0 { return none }
-  wide = product(self, other.reciprocal())
-  above = Integer.from_i128(wide.numerator)
-  magnitude = try reduced(above.magnitude, Integer.from_i128(wide.denominator).magnitude)
-  if above.negative { magnitude.negated() } else { magnitude }
+
+  // Canceling crosswise leaves products in lowest terms, so they only overflow if they have to.
+  inverse = other.reciprocal()
+  left = Fraction(@numerator, inverse.denominator)
+  right = Fraction(inverse.numerator, @denominator)
+  above = try left.numerator.checked_mul(right.numerator)
+  below = try left.denominator.checked_mul(right.denominator)
+  Fraction(try Numerator.of(above), below)
 }
 
 pub fn Fraction.is_below(self, other: Fraction) -> Bool {
+  claim result == (order(@value(), other.value()) < 0)
+
   i128(@numerator) * other.denominator < i128(other.numerator) * @denominator
 }
 
@@ -91,10 +128,13 @@ pub fn Fraction.is_below(self, other: Fraction) -> Bool {
 // be compared.
 pub type Wide { numerator: i128, denominator: i128 } where denominator > 0
 
+pub spec fn Wide.value(self) -> Rational { Rational { above: @numerator, below: @denominator } }
+
 pub fn sum(a: Fraction, b: Fraction) -> Wide {
   claim never panics
   claim result.numerator == a.numerator * b.denominator + b.numerator * a.denominator
   claim result.denominator == a.denominator * b.denominator
+  claim result.value() == a.value().plus(b.value())
 
   Wide {
     numerator: i128(a.numerator) * b.denominator + i128(b.numerator) * a.denominator,
@@ -106,6 +146,7 @@ pub fn product(a: Fraction, b: Fraction) -> Wide {
   claim never panics
   claim result.numerator == a.numerator * b.numerator
   claim result.denominator == a.denominator * b.denominator
+  claim result.value() == a.value().times(b.value())
 
   Wide {
     numerator: i128(a.numerator) * b.numerator,
@@ -118,6 +159,7 @@ pub fn Wide.compare(self, other: Fraction) -> Int {
   spec difference = @numerator * other.denominator - other.numerator * @denominator
 
   claim result == if difference < 0 { -1 } else if difference == 0 { 0 } else { 1 }
+  claim result == order(@value(), other.value())
 
   if Int.of(@numerator) is some(numerator) and Int.of(@denominator) is some(denominator) {
     left = i128(numerator) * other.denominator

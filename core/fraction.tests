@@ -51,3 +51,14 @@ test "results that need more than 128 bits to compare are still exact" {
   expect sum(above_one, Fraction(-1)).compare(Fraction(1, most - 1)) == 0
   expect sum(above_one.negated(), above_one.negated()).compare(Fraction(-2)) == -1
 }
+
+test "a quotient is only refused if it doesn't fit in lowest terms" {
+  most = Int.max_value()
+  expect Fraction(-most, 2).checked_div(Fraction(-most, 6)) == Fraction(3)
+  expect Fraction(2, most).checked_div(Fraction(-6, most)) == Fraction(-1, 3)
+  expect Fraction(0).checked_div(Fraction(-most, most - 1)) == Fraction(0)
+  expect Fraction(most).checked_div(Fraction(1, 2)) is none
+  expect Fraction(1, most).checked_div(Fraction(2)) is none
+  expect Fraction(-(1 << 62)).checked_div(Fraction(1, 2)) is none
+  expect Fraction(1).checked_div(Fraction(0)) is none
+}

@@ -1,0 +1,65 @@
+// Rational numbers of any size, which the claims use to say what a true result is. None of this is
+// built into a program.
+
+// It needn't be in lowest terms, so `order` and not `==` says whether two have the same value.
+pub spec data Rational { above: Int, below: Int } where below > 0
+
+pub spec fn whole(n: Int) -> Rational { Rational { above: n, below: 1 } }
+
+pub spec fn sign(n: Int) -> Int {
+  if n < 0 { -1 } else if n == 0 { 0 } else { 1 }
+}
+
+// Returns -1, 0 or 1, as x is below, equal to or above y.
+pub spec fn order(x: Rational, y: Rational) -> Int {
+  opaque
+
+  claim -1 <= result <= 1
+
+  sign(x.above * y.below - y.above * x.below)
+}
+
+pub spec fn Rational.negated(self) -> Rational { Rational { above: -@above, below: @below } }
+
+// Zero has no reciprocal, and is left as it is.
+pub spec fn Rational.reciprocal(self) -> Rational {
+  if @above == 0 { return self }
+  if @above > 0 {
+    Rational { above: @below, below: @above }
+  } else {
+    Rational { above: -@below, below: -@above }
+  }
+}
+
+pub spec fn Rational.plus(self, other: Rational) -> Rational {
+  opaque
+
+  Rational { above: @above * other.below + other.above * @below, below: @below * other.below }
+}
+
+pub spec fn Rational.times(self, other: Rational) -> Rational {
+  opaque
+
+  claim sign(result.above) == sign(@above) * sign(other.above)
+
+  Rational { above: @above * other.above, below: @below * other.below }
+}
+
+pub proof fn order_flips(x: Rational, y: Rational) {
+  about order(x, y)
+  claim order(y, x) == -order(x, y)
+}
+
+pub proof fn order_chains(x: Rational, y: Rational, z: Rational) {
+  claim if order(x, y) <= 0 and order(y, z) <= 0 { order(x, z) == min(order(x, y), order(y, z)) }
+  claim if order(x, y) >= 0 and order(y, z) >= 0 { order(x, z) == max(order(x, y), order(y, z)) }
+}
+
+pub proof fn adding_keeps_order(x: Rational, y: Rational, z: Rational) {
+  claim order(x.plus(z), y.plus(z)) == order(x, y)
+}
+
+pub proof fn multiplying_keeps_order(x: Rational, y: Rational, z: Rational) {
+  require z.above > 0
+  claim order(x.times(z), y.times(z)) == order(x, y)
+}
