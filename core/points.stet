@@ -1,23 +1,72 @@
 // The exact points that divide up the number line, and the numbers that each cell stands for.
 
+part proofs/points
+
 import sha256
 import ./cells { Run }
 import ./fraction { Fraction }
+import ./law
 import ./range { End, Range }
+import ./rational { Rational, order, sign }
+import ./scale { Scale, is_rising }
 
 // Only zero and the positive points are stored, in rising order. Point i is cell 2 * i.
 pub type Points { pub readonly rising: List<Fraction> }
+  claim line_of(@rising).is_valid() and is_mirrored(@rising)
+
+spec fn line_of(rising: [Fraction]) -> Scale { Scale { law: :addition, rising } }
+
+// The positive points are each other's reciprocals, in the opposite order, with 1 in the middle.
+spec fn is_mirrored(rising: [Fraction]) -> Bool {
+  opaque
+
+  claim if result { rising.size % 2 == 0 }
+
+  rising.size % 2 == 0 and every i in 1..rising.size {
+    rising[rising.size - i].value() == rising[i].value().reciprocal()
+  }
+}
+
+// True if `point` is `chosen`, apart from its sign and which way up it is.
+pub spec fn comes_from(point: Fraction, chosen: Fraction) -> Bool {
+  size = max(chosen.numerator, -chosen.numerator)
+  (point.numerator == size and point.denominator == chosen.denominator)
+    or (point.numerator == chosen.denominator and point.denominator == size)
+}
+
+pub spec fn is_needed(point: Fraction, chosen: [Fraction]) -> Bool {
+  (point.denominator == 1 and 0 <= point.numerator <= 1)
+    or any value in chosen { comes_from(point, value) }
+}
+
+pub spec fn Points.line(self) -> Scale { line_of(@rising) }
+
+pub spec fn Points.cell(self, x: Rational) -> Int { @line().cell(x) }
 
 // Completes the chosen fractions with 0, 1, their negatives and their reciprocals.
 pub fn Points.new(chosen: [Fraction]) -> Points {
+  claim every point: Fraction { result.rising.has(point) == is_needed(point, chosen) }
+
   var rising: List<Fraction> = [Fraction(0), Fraction(1)]
-  for value in chosen {
+  for done, value in chosen {
+    invariant every point: Fraction { rising.has(point) == is_needed(point, chosen[..done]) }
+
     if value.numerator != 0 { rising.extend([value.abs(), value.abs().reciprocal()]) }
   }
 
-  rising.sort_with((a, b) => a.is_below(b))
-  rising.dedup()
+  sort_without_repeats(edit rising)
+  proof completed_points_are_mirrored(rising, chosen)
   Points { rising }
+}
+
+fn sort_without_repeats(edit values: List<Fraction>) {
+  claim is_rising(values)
+  claim every value: Fraction { values.has(value) == (old values).has(value) }
+
+  proof fractions_can_be_sorted(values)
+  values.sort_with((a, b) => a.is_below(b))
+  proof deduped_is_rising(values)
+  values.dedup()
 }
 
 // Returns the gap above the highest point.
@@ -30,10 +79,25 @@ pub fn Points.cell_of_one(self) -> Int { @rising.size }
 pub fn Points.fingerprint(self) -> u64 { sha256.sha256("{@rising}").load_le64(0) }
 
 pub fn Points.cell_of(self, value: Fraction) -> Int {
+  claim result == @cell(value.value())
+
   magnitude = value.abs()
   below = @rising.partition_point(point => point.is_below(magnitude))
   is_point = @rising.get(below) is some(point) and not magnitude.is_below(point)
   cell = if is_point { 2 * below } else { 2 * below - 1 }
+  proof {
+    unfold @line().is_valid()
+    if below > 0 {
+      scale.compares_by_cell(@line(), magnitude.value(), below - 1)
+    }
+
+    scale.compares_by_cell(@line(), magnitude.value(), min(below, @rising.size - 1))
+    unfold order(@rising[0].value(), magnitude.value())
+    prove cell == @cell(magnitude.value())
+    scale.cell_of_inverse(@line(), value.value())
+    unfold @line().law.inverse(value.value())
+  }
+
   if value.numerator < 0 { -cell } else { cell }
 }
 

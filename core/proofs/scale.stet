@@ -1,0 +1,87 @@
+// What follows from the definition of a cell.
+
+part of scale
+
+pub proof fn point_is_mirrored(scale: Scale, i: Int) {
+  require scale.is_valid()
+  claim scale.law.covers(scale.point(i))
+  claim scale.point(-i) == scale.law.inverse(scale.point(i))
+
+  unfold scale.is_valid()
+  unfold scale.law.inverse(scale.law.identity())
+  if scale.has_point(i) and i != 0 {
+    prove order(scale.law.identity(), scale.rising[max(i, -i)].value()) < 0
+    unfold order(scale.law.identity(), scale.rising[max(i, -i)].value())
+  }
+}
+
+pub proof fn points_rise(scale: Scale, i: Int, j: Int) {
+  require scale.is_valid(), scale.has_point(i), scale.has_point(j)
+  claim order(scale.point(i), scale.point(j)) == sign(i - j)
+
+  unfold scale.is_valid()
+  point_is_mirrored(scale, i)
+  point_is_mirrored(scale, j)
+  point_is_mirrored(scale, 0)
+  law.inverting_flips_order(scale.law, scale.point(i), scale.point(j))
+  law.inverting_flips_order(scale.law, scale.point(i), scale.point(0))
+  law.inverting_flips_order(scale.law, scale.point(0), scale.point(j))
+  rational.order_chains(scale.point(i), scale.point(0), scale.point(j))
+}
+
+// A number compares with each point just as their cells compare.
+pub proof fn compares_by_cell(scale: Scale, x: Rational, i: Int) {
+  require scale.is_valid(), scale.has_point(i)
+  claim order(x, scale.point(i)) == sign(scale.cell(x) - 2 * i)
+
+  compares_through(scale, x, i, scale.rising.size - 1)
+  unfold scale.cell(x)
+}
+
+proof fn compares_through(scale: Scale, x: Rational, i: Int, top: Int) {
+  require scale.is_valid(), scale.has_point(i), scale.has_point(top), i <= top
+  decreases top - i
+  claim order(x, scale.point(i)) == sign(scale.cell_through(x, top) - 2 * i)
+
+  if i < top {
+    compares_through(scale, x, i, top - 1)
+    points_rise(scale, top, i)
+    rational.order_chains(x, scale.point(top), scale.point(i))
+  }
+}
+
+pub proof fn cell_of_point(scale: Scale, i: Int) {
+  require scale.is_valid(), scale.has_point(i)
+  claim scale.cell(scale.point(i)) == 2 * i
+
+  compares_by_cell(scale, scale.point(i), i)
+}
+
+// Numbers are in the order of their cells, and only a gap holds two different ones.
+pub proof fn cells_rise(scale: Scale, x: Rational, y: Rational) {
+  require scale.is_valid()
+  claim if scale.cell(x) != scale.cell(y) or scale.cell(x) % 2 == 0 {
+    order(x, y) == sign(scale.cell(x) - scale.cell(y))
+  }
+
+  between = (min(scale.cell(x), scale.cell(y)) + 1) >> 1
+  if scale.has_point(between) {
+    compares_by_cell(scale, x, between)
+    compares_by_cell(scale, y, between)
+    rational.order_chains(x, scale.point(between), y)
+  }
+}
+
+pub proof fn cell_of_inverse(scale: Scale, x: Rational) {
+  require scale.is_valid(), scale.law.covers(x)
+  claim scale.cell(scale.law.inverse(x)) == -scale.cell(x)
+
+  inverse = scale.law.inverse(x)
+  between = (min(scale.cell(x), -scale.cell(inverse)) + 1) >> 1
+  if scale.has_point(between) {
+    compares_by_cell(scale, x, between)
+    compares_by_cell(scale, inverse, -between)
+    point_is_mirrored(scale, between)
+    law.inverting_flips_order(scale.law, x, scale.point(between))
+  }
+}
