@@ -6,6 +6,8 @@
 // Consecutive cells, including both ends.
 pub data Run { first: Int, last: Int }
 
+pub spec fn Run.has(self, cell: Int) -> Bool { @first <= cell <= @last }
+
 pub const zero = Run { first: 0, last: 0 }
 
 pub fn Run.single(cell: Int) -> Run { Run { first: cell, last: cell } }

@@ -6,7 +6,7 @@ import sha256
 import ./cells { Run }
 import ./fraction { Fraction }
 import ./law
-import ./range { End, Range }
+import ./range { End, Range, is_inside }
 import ./rational { Rational, order, sign }
 import ./scale { Scale, is_rising }
 
@@ -42,6 +42,10 @@ pub spec fn is_needed(point: Fraction, chosen: [Fraction]) -> Bool {
 pub spec fn Points.line(self) -> Scale { line_of(@rising) }
 
 pub spec fn Points.cell(self, x: Rational) -> Int { @line().cell(x) }
+
+pub spec fn Points.meets(self, range: Range, cell: Int) -> Bool {
+  any x: Rational { range.has(x) and @cell(x) == cell }
+}
 
 // Completes the chosen fractions with 0, 1, their negatives and their reciprocals.
 pub fn Points.new(chosen: [Fraction]) -> Points {
@@ -103,6 +107,8 @@ pub fn Points.cell_of(self, value: Fraction) -> Int {
 
 // Returns the cells that hold some number of the range.
 pub fn Points.run_of(self, range: Range) -> Run {
+  claim every cell: Int { result.has(cell) == @meets(range, cell) }
+
   first = match range.low {
     :closed(value) => @cell_of(value)
     :open(value) => just_above(@cell_of(value))
@@ -115,6 +121,7 @@ pub fn Points.run_of(self, range: Range) -> Run {
     :unbounded => @last_cell()
   }
 
+  proof run_meets_range(self, range, Run { first, last })
   Run { first, last }
 }
 
@@ -123,6 +130,8 @@ pub fn Points.run_of(self, range: Range) -> Run {
 fn just_above(cell: Int) -> Int { cell | 1 }
 
 pub fn Points.range_of(self, run: Run) -> Range {
+  claim every x: Rational { result.has(x) == run.has(@cell(x)) }
+
   Range(@end(run.first, outward: -1), @end(run.last, outward: 1)) catch _ {
     panic("the points are in order, so every run holds a number")
   }
@@ -130,10 +139,23 @@ pub fn Points.range_of(self, run: Run) -> Range {
 
 // A run that ends in a gap stops just short of the next point outward.
 fn Points.end(self, cell: Int, outward: Int) -> End {
+  proved require outward is -1 | 1
+  claim every x: Rational {
+    is_inside(result, x, outward) == (sign(@cell(x) - cell) != outward)
+  } by {
+    if @line().has_point(cell / 2) { scale.compares_by_cell(@line(), x, cell / 2) }
+    if @line().has_point((cell + outward) / 2) {
+      scale.compares_by_cell(@line(), x, (cell + outward) / 2)
+    }
+  }
+
   if cell % 2 == 0 { return :closed(@point(cell)) }
   if cell == outward * @last_cell() { :unbounded } else { :open(@point(cell + outward)) }
 }
 
 fn Points.point(self, cell: Int) -> Fraction {
+  claim @line().has_point(cell / 2) and result.value() == @line().point(cell / 2)
+
+  proof scale.point_is_mirrored(@line(), cell / 2)
   if cell < 0 { @rising[-cell / 2].negated() } else { @rising[cell / 2] }
 }

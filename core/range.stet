@@ -1,30 +1,59 @@
 // Unbroken ranges of real numbers, which are how numbers go into the package and come out of it.
 
 import ./fraction { Fraction, InvalidFraction }
+import ./rational { Rational, order }
 
 // A closed end is part of its range, and an open end isn't.
 pub type End = closed(Fraction) | open(Fraction) | unbounded
 
 // A range always holds at least one number.
 pub type Range { pub readonly low: End, pub readonly high: End }
+  claim is_between(@low, sample(@low, @high), @high)
+
+pub spec fn Range.has(self, x: Rational) -> Bool { is_between(@low, x, @high) }
+
+pub spec fn is_between(low: End, x: Rational, high: End) -> Bool {
+  is_inside(low, x, outward: -1) and is_inside(high, x, outward: 1)
+}
+
+// `outward` is -1 for a low end, and 1 for a high one.
+pub spec fn is_inside(end: End, x: Rational, outward: Int) -> Bool {
+  match end {
+    :closed(value) => order(x, value.value()) != outward
+    :open(value) => order(x, value.value()) == -outward
+    :unbounded => true
+  }
+}
+
+// Returns a number between these ends, if there is any.
+pub spec fn sample(low: End, high: End) -> Rational {
+  match (low, high) {
+    (:closed(a) | :open(a), :closed(b) | :open(b)) => rational.halfway(a.value(), b.value())
+    (:closed(a) | :open(a), :unbounded) => rational.one_more(a.value())
+    (:unbounded, :closed(b) | :open(b)) => rational.one_less(b.value())
+    (:unbounded, :unbounded) => rational.whole(0)
+  }
+}
 
 pub Range is Equal
 
 pub Range is Shown {
-  fn text(self) -> Text {
-    if @low is :closed(point) and @high == @low { return "{point}" }
+  fn text(self) -> Text { written(@low, @high) }
+}
 
-    low = match @low {
-      :closed(value) => "[{value}"
-      :open(value) => "({value}"
-      :unbounded => "(-inf"
-    }
+fn written(low: End, high: End) -> Text {
+  if low is :closed(point) and high == low { return "{point}" }
 
-    match @high {
-      :closed(value) => "{low}, {value}]"
-      :open(value) => "{low}, {value})"
-      :unbounded => "{low}, inf)"
-    }
+  start = match low {
+    :closed(value) => "[{value}"
+    :open(value) => "({value}"
+    :unbounded => "(-inf"
+  }
+
+  match high {
+    :closed(value) => "{start}, {value}]"
+    :open(value) => "{start}, {value})"
+    :unbounded => "{start}, inf)"
   }
 }
 
@@ -42,15 +71,23 @@ pub InvalidRange is Shown {
 // Ends that hold nothing are refused. Some notations read [2, 1] as all that's outside (1, 2), and
 // taking it for an empty range would silently lose those numbers.
 pub fn Range.new(low: End, high: End) -> Range fails InvalidRange {
-  range = Range { low, high }
+  claim if succeeds { result.low == low and result.high == high }
+  claim if fails {
+    every x: Rational { not is_between(low, x, high) }
+  } by {
+    if low is :closed(a) | :open(a) and high is :closed(b) | :open(b) {
+      rational.order_chains(a.value(), x, b.value())
+    }
+  }
+
   holds_a_number = match (low, high) {
     (:unbounded, _) | (_, :unbounded) => true
     (:closed(a), :closed(b)) => not b.is_below(a)
     (:closed(a) | :open(a), :closed(b) | :open(b)) => a.is_below(b)
   }
 
-  if not holds_a_number { fail :empty("{range}") }
-  range
+  if not holds_a_number { fail :empty(written(low, high)) }
+  Range { low, high }
 }
 
 pub fn Range.point(value: Fraction) -> Range { Range { low: :closed(value), high: :closed(value) } }

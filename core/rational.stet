@@ -63,3 +63,24 @@ pub proof fn multiplying_keeps_order(x: Rational, y: Rational, z: Rational) {
   require z.above > 0
   claim order(x.times(z), y.times(z)) == order(x, y)
 }
+
+pub spec fn halfway(x: Rational, y: Rational) -> Rational {
+  opaque
+
+  claim order(x, result) == order(x, y) and order(result, y) == order(x, y)
+  claim if x.above > 0 and y.above > 0 { result.above > 0 }
+
+  Rational { above: x.above * y.below + y.above * x.below, below: 2 * x.below * y.below }
+}
+
+pub spec fn one_more(x: Rational) -> Rational {
+  claim order(x, result) < 0
+
+  Rational { above: x.above + x.below, below: x.below }
+}
+
+pub spec fn one_less(x: Rational) -> Rational {
+  claim order(result, x) < 0
+
+  Rational { above: x.above - x.below, below: x.below }
+}

@@ -92,3 +92,78 @@ proof fn mirrors_fall(rising: [Fraction], i: Int, j: Int) {
     prove order(rising[mirror(rising, j)].value(), rising[mirror(rising, j - 1)].value()) < 0
   }
 }
+
+// Returns the outermost cell that has a number on the inner side of this end.
+spec fn Points.limit(self, end: End, outward: Int) -> Int {
+  match end {
+    :closed(value) => @cell(value.value())
+    :open(value) => if @cell(value.value()) % 2 == 0 {
+      @cell(value.value()) - outward
+    } else {
+      @cell(value.value())
+    }
+    :unbounded => outward * @line().last_cell()
+  }
+}
+
+proof fn range_is_in_run(points: Points, range: Range, x: Rational) {
+  require range.has(x)
+  claim points.limit(range.low, -1) <= points.cell(x) <= points.limit(range.high, 1)
+
+  if range.low is :closed(a) | :open(a) { scale.cells_rise(points.line(), x, a.value()) }
+  if range.high is :closed(b) | :open(b) { scale.cells_rise(points.line(), x, b.value()) }
+}
+
+// Returns a number that's in both the range and the cell. If any member of the cell won't do, then
+// an end of the range is in that cell, and so are the numbers just inside that end.
+spec fn Points.shared(self, within: Range, cell: Int) -> Rational {
+  opaque
+
+  require @limit(within.low, -1) <= cell <= @limit(within.high, 1)
+  claim within.has(result) and @cell(result) == cell
+
+  line = @line()
+  member = line.member(cell)
+  if within.has(member) { return member }
+  (end, other, outward) = if is_inside(within.low, member, -1) {
+    (within.high, within.low, 1)
+  } else {
+    (within.low, within.high, -1)
+  }
+
+  (:closed(value) | :open(value)) = end else never
+  edge = value.value()
+  inner = range.sample(within.low, within.high)
+  scale.cells_rise(line, member, edge)
+  prove @cell(edge) == cell
+  near = if end is :closed(_) {
+    edge
+  } else if outward < 0 {
+    line.just_above(edge)
+  } else {
+    line.just_below(edge)
+  }
+
+  prove @cell(near) == cell and is_inside(end, near, outward)
+  scale.cells_rise(line, inner, edge)
+  scale.cells_rise(line, inner, near)
+  if other is :closed(far) | :open(far) { rational.order_chains(near, inner, far.value()) }
+  if order(near, inner) == outward { near } else { inner }
+}
+
+proof fn run_meets_range(points: Points, range: Range, run: Run) {
+  require run.first == points.limit(range.low, -1), run.last == points.limit(range.high, 1)
+  claim every cell: Int { run.has(cell) == points.meets(range, cell) }
+
+  prove every x: Rational {
+    if range.has(x) { run.has(points.cell(x)) }
+  } by {
+    range_is_in_run(points, range, x)
+  }
+
+  prove every cell: Int {
+    if run.has(cell) { points.meets(range, cell) }
+  } by {
+    prove range.has(points.shared(range, cell))
+  }
+}

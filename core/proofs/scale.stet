@@ -85,3 +85,54 @@ pub proof fn cell_of_inverse(scale: Scale, x: Rational) {
     law.inverting_flips_order(scale.law, x, scale.point(between))
   }
 }
+
+// Returns the cell itself if it's a gap, and otherwise the gap above it.
+pub spec fn gap_from(cell: Int) -> Int {
+  if cell % 2 == 0 { cell + 1 } else { cell }
+}
+
+// Returns a number that's above x, but only as far as the nearest gap.
+pub spec fn Scale.just_above(self, x: Rational) -> Rational {
+  opaque
+
+  require @is_valid(), @law.covers(x)
+  claim @law.covers(result) and order(x, result) < 0 and @cell(result) == gap_from(@cell(x))
+
+  next = (@cell(x) >> 1) + 1
+  above = if @has_point(next) { rational.halfway(x, @point(next)) } else { rational.one_more(x) }
+  point_is_mirrored(self, next)
+  cells_rise(self, x, above)
+  if @has_point(next) {
+    compares_by_cell(self, x, next)
+    compares_by_cell(self, above, next)
+  }
+
+  above
+}
+
+pub spec fn Scale.just_below(self, x: Rational) -> Rational {
+  opaque
+
+  require @is_valid(), @law.covers(x)
+  claim @law.covers(result) and order(result, x) < 0 and @cell(result) == -gap_from(-@cell(x))
+
+  above = @just_above(@law.inverse(x))
+  cell_of_inverse(self, x)
+  cell_of_inverse(self, above)
+  law.inverting_flips_order(@law, @law.inverse(x), above)
+  @law.inverse(above)
+}
+
+// Every cell holds some number.
+pub spec fn Scale.member(self, cell: Int) -> Rational {
+  opaque
+
+  require @is_valid(), -@last_cell() <= cell <= @last_cell()
+  claim @law.covers(result) and @cell(result) == cell
+
+  i = max(cell >> 1, 1 - @rising.size)
+  point_is_mirrored(self, i)
+  cell_of_point(self, i)
+  if cell == 2 * i { return @point(i) }
+  if cell > 2 * i { @just_above(@point(i)) } else { @just_below(@point(i)) }
+}
