@@ -3,6 +3,8 @@
 // Cells are numbered outward from zero, which is cell 0. Points are even and gaps are odd, and the
 // negatives of cell c make up cell -c.
 
+part runs, proofs/runs
+
 // Consecutive cells, including both ends.
 pub data Run { first: Int, last: Int }
 
@@ -19,6 +21,7 @@ pub inline fn Run.shifted(self, by: Int) -> Run { Run { first: @first + by, last
 // Cell 0 is in the middle of the words. The top bit is never used, so that the cells are symmetric
 // and a clear bit follows every run.
 pub type Cells<n> { words: [u64; n] }
+  claim not has_bit_at(@words, 64 * n - 1)
 
 pub Cells is Equal
 
@@ -30,15 +33,34 @@ pub spec fn Cells.holds<n>(self, cell: Int) -> Bool {
   0 <= bit < 64 * n - 1 and has_bit(@words[bit / 64], bit % 64)
 }
 
-pub fn Cells.empty<n>() -> Cells<n> { Cells { words: [0; n] } }
+spec fn has_bit_at(words: [u64], bit: Int) -> Bool {
+  0 <= bit < 64 * words.size and has_bit(words[bit / 64], bit % 64)
+}
+
+pub fn Cells.empty<n>() -> Cells<n> {
+  claim every cell: Int { not result.holds(cell) }
+
+  Cells { words: [0; n] }
+}
 
 pub inline fn Cells.of<n>(run: Run) -> Cells<n> {
+  claim every cell: Int { result.holds(cell) == run.has(cell) }
+
   var cells = Cells<n>.empty()
   cells.add(run)
   cells
 }
 
-pub fn Cells.is_empty<n>(self) -> Bool { @words.all(word => word == 0) }
+pub fn Cells.is_empty<n>(self) -> Bool {
+  claim result == every cell: Int { not @holds(cell) }
+
+  proof if @words.find_where(word => word != 0) is some(index) {
+    prove has_bit(@words[index], @words[index].trailing_zeros())
+    prove @holds(64 * index + @words[index].trailing_zeros() - highest_cell(n))
+  }
+
+  @words.all(word => word == 0)
+}
 
 pub inline fn Cells.has<n>(self, cell: Int) -> Bool {
   require -highest_cell(n) <= cell <= highest_cell(n)
@@ -138,32 +160,7 @@ pub fn Cells.negated<n>(self) -> Cells<n> {
 
 // Returns the cells above zero.
 pub inline fn Cells.positive<n>(self) -> Cells<n> {
+  claim every cell: Int { result.holds(cell) == (cell > 0 and @holds(cell)) }
+
   @intersection(Cells<n>.of(Run { first: 1, last: highest_cell(n) }))
-}
-
-// Returns the longest runs that the cells make up, from the lowest to the highest.
-pub inline fn Cells.runs<n>(self) -> Runs { Runs { words: @words, unread: 0, edges: 0, carry: 0 } }
-
-// An edge is a bit that differs from the one below it, so the edges start and end runs in turn.
-pub type Runs { words: [u64], unread: Size, edges: u64, carry: u64 }
-
-pub Runs is Iterator {
-  inline fn next(edit self) -> Run? {
-    first = try @next_edge()
-    after = @next_edge() else panic("the top bit is clear, so every run ends")
-    Run { first, last: after - 1 }
-  }
-}
-
-inline fn Runs.next_edge(edit self) -> Int? {
-  while @edges == 0 {
-    word = try @words.get(@unread)
-    @edges = word ^ ((word <<% 1) | @carry)
-    @carry = word >> 63
-    @unread += 1
-  }
-
-  bit = 64 * (@unread - 1) + @edges.trailing_zeros()
-  @edges &= @edges - 1
-  bit - highest_cell(@words.size)
 }
