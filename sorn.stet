@@ -28,6 +28,7 @@ pub type Rational = rational.Rational
 // The real numbers, divided into exact points and the open gaps between them. Each of its uncertain
 // numbers takes n words of 64 bits, and each word has room for about 8 chosen fractions.
 pub type NumberLine<n> { points: Points, fingerprint: u64, sums: Operation, products: Operation }
+  claim @sums.scale == @points.line() and @products.scale == @points.positive()
 
 // The values that a number may have. It's a plain value, which only means something to the line
 // that made it or one with the same points. Any other line panics if it's given one.
@@ -61,9 +62,8 @@ pub fn NumberLine.new<n>(chosen: [Fraction]) -> NumberLine<n> fails InvalidLine 
     fail :needs_words((points.last_cell() + 1).ceil_div(32))
   }
 
-  sums = Operation(points.rising, x => x.negated(), fraction.sum)
-  from_one = points.rising[points.cell_of_one() / 2..]
-  products = Operation(from_one, x => x.reciprocal(), fraction.product)
+  sums = Operation(:addition, points.rising)
+  products = Operation(:multiplication, points.rising[points.cell_of_one() / 2..])
   NumberLine { points, fingerprint: points.fingerprint(), sums, products }
 }
 

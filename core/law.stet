@@ -1,6 +1,7 @@
 // The two operations that have tables: the addition of any numbers, and the multiplication of
 // positive ones. The lemmas say what they have in common, which is all that the tables rely on.
 
+import ./fraction { Fraction, Wide }
 import ./rational { Rational, order, whole }
 
 pub type Law = addition | multiplication
@@ -25,6 +26,18 @@ pub spec fn Law.of(self, x: Rational, y: Rational) -> Rational {
   claim if @covers(x) and @covers(y) { @covers(result) }
 
   if self == :addition { x.plus(y) } else { x.times(y) }
+}
+
+pub inline fn Law.invert(self, x: Fraction) -> Fraction {
+  claim result.value() == @inverse(x.value())
+
+  if self == :addition { x.negated() } else { x.reciprocal() }
+}
+
+pub inline fn Law.apply(self, a: Fraction, b: Fraction) -> Wide {
+  claim result.value() == @of(a.value(), b.value())
+
+  if self == :addition { fraction.sum(a, b) } else { fraction.product(a, b) }
 }
 
 pub proof fn commutes(law: Law, x: Rational, y: Rational) { claim law.of(x, y) == law.of(y, x) }

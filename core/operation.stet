@@ -9,44 +9,89 @@
 // - Swapping the operands changes nothing.
 // - Inverting both operands inverts the result.
 
+part proofs/entries
+
 import ./cells { Cells, Run }
 import ./fraction { Fraction, Wide }
+import ./law { Law }
+import ./rational { Rational, order }
+import ./scale { Scale }
 
 // The highest cell that an entry can name. A table that reaches it takes 2 GB.
 pub const max_cell = 65_535
 
 // For each point i that's the identity or above it, and each point j in -i..=i, `entries` has the
 // cell that holds their exact result.
-pub type Operation { entries: List<u16>, last_cell: Int }
+pub type Operation { entries: List<u16>, last_cell: Int, pub readonly scale: ProofOnly<Scale> }
+  claim @scale.is_valid() and @last_cell == @scale.last_cell()
+  claim @entries.size == @scale.rising.size * @scale.rising.size and are_right(@entries, @scale)
+
+// Returns the cell that holds the exact result for points i and j.
+spec fn exact_cell(scale: Scale, i: Int, j: Int) -> Int {
+  scale.cell(scale.law.of(scale.point(i), scale.point(j)))
+}
+
+spec fn position(row: Int, column: Int) -> Int {
+  opaque
+
+  row * row + row + column
+}
+
+spec fn are_right(entries: [u16], scale: Scale) -> Bool {
+  opaque
+
+  every row in 0..scale.rising.size {
+    every column in -row..row + 1 {
+      if 0 <= position(row, column) < entries.size {
+        entries[position(row, column)] == exact_cell(scale, row, column)
+      }
+    }
+  }
+}
 
 // `rising` is the identity, and then the points above it.
-pub fn Operation.new(
-  rising: [Fraction],
-  inverse: fn(Fraction) -> Fraction,
-  apply: fn(Fraction, Fraction) -> Wide,
-) -> Operation {
+pub fn Operation.new(law: Law, rising: [Fraction]) -> Operation {
+  spec scale = Scale { law, rising }
+
   require 2 * rising.size - 1 <= max_cell
+  proved require scale.is_valid()
+  claim result.scale == scale
 
   var entries = List<u16>()
   entries.reserve(rising.size * rising.size)
   for i, a in rising {
+    invariant entries.size == i * i and are_right(entries, scale)
+
     // The results rise along a row, so each search goes on from where the last one stopped.
     var cell = 0
-    for j in -i..=i {
-      value = apply(a, if j < 0 { inverse(rising[-j]) } else { rising[j] })
-      cell = locate(rising, value, start: (cell + 1) / 2)
+    for j in -i..i + 1 {
+      invariant entries.size == i * i + i + j and are_right(entries, scale)
+      invariant cell == if j == -i { 0 } else { exact_cell(scale, i, j - 1) }
+      invariant cell >= 0
+
+      value = law.apply(a, if j < 0 { law.invert(rising[-j]) } else { rising[j] })
+      proof row_rises(scale, i, j)
+      cell = locate(rising, value, start: (cell + 1) / 2, _scale: proof_only(scale))
+      proof entry_is_added(entries, scale, i, j, u16(cell))
       entries.push(u16(cell))
     }
   }
 
-  Operation { entries, last_cell: 2 * rising.size - 1 }
+  Operation { entries, last_cell: 2 * rising.size - 1, scale: proof_only(scale) }
 }
 
 // Returns the cell of a value that's above all the points before `start`.
-fn locate(rising: [Fraction], value: Wide, start: Size) -> Int {
+fn locate(rising: [Fraction], value: Wide, start: Size, _scale: ProofOnly<Scale>) -> Int {
+  proved require _scale.is_valid() and _scale.rising == rising
+  proved require _scale.cell(value.value()) >= 2 * start - 1
+  claim result == _scale.cell(value.value())
+
   for point in start..rising.size {
-    order = value.compare(rising[point])
-    if order <= 0 { return 2 * point + order }
+    invariant _scale.cell(value.value()) >= 2 * point - 1
+
+    proof scale.compares_by_cell(_scale, value.value(), point)
+    side = value.compare(rising[point])
+    if side <= 0 { return 2 * point + side }
   }
 
   2 * rising.size - 1
@@ -56,9 +101,16 @@ pub fn Operation.byte_size(self) -> Int { 2 * @entries.size }
 
 // Returns the cell that holds the exact result for two points.
 inline fn Operation.lookup(self, i: Int, j: Int) -> Int {
+  claim @scale.has_point(i) and @scale.has_point(j) and result == exact_cell(@scale, i, j)
+
   sign = if i + j < 0 { -1 } else { 1 }
   row = max(sign * i, sign * j)
   column = min(sign * i, sign * j)
+  proof {
+    entry_is_read(@entries, @scale, row, column)
+    results_are_symmetric(@scale, i, j)
+  }
+
   sign * Int(@entries[row * row + row + column])
 }
 

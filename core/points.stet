@@ -41,6 +41,20 @@ pub spec fn is_needed(point: Fraction, chosen: [Fraction]) -> Bool {
 
 pub spec fn Points.line(self) -> Scale { line_of(@rising) }
 
+pub spec fn Points.positive(self) -> Scale {
+  claim result.is_valid()
+
+  unfold @line().is_valid()
+  unfold is_mirrored(@rising)
+  one = @rising[@rising.size / 2]
+  prove order(@rising[0].value(), one.value()) < 0
+  unfold order(@rising[0].value(), one.value())
+  prove one.value() == one.value().reciprocal()
+  unfold order(one.value(), Fraction(1).value())
+  fraction.equal_values_are_equal(one, Fraction(1))
+  Scale { law: :multiplication, rising: @rising[@rising.size / 2..] }
+}
+
 pub spec fn Points.cell(self, x: Rational) -> Int { @line().cell(x) }
 
 pub spec fn Points.meets(self, range: Range, cell: Int) -> Bool {
