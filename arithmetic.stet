@@ -78,6 +78,7 @@ pub fn NumberLine.square<n>(self, x: Uncertain<n>) -> Uncertain<n> {
 
 // Returns the cells that hold the squares of a run of positive cells.
 fn NumberLine.square_of<n>(self, run: Run) -> Run {
-  one = @points.cell_of_one()
-  @products.of_runs(run.shifted(-one), run.shifted(-one)).shifted(one)
+  proved require run.first <= run.last
+
+  @products.of_runs(run, run, @points.cell_of_one())
 }

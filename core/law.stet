@@ -86,3 +86,15 @@ pub proof fn inverse_cancels(law: Law, x: Rational, z: Rational) {
   claim order(law.of(x, law.inverse(x)), law.identity()) == 0
   claim order(law.of(law.of(z, law.inverse(x)), x), z) == 0
 }
+
+// Returns the number that gives z when it's combined with x.
+pub spec fn Law.rest(self, z: Rational, x: Rational) -> Rational { @of(z, @inverse(x)) }
+
+pub proof fn compares_with_rest(law: Law, y: Rational, z: Rational, x: Rational) {
+  require law.covers(x)
+  claim order(y, law.rest(z, x)) == order(law.of(y, x), z)
+
+  keeps_order(law, y, law.rest(z, x), x)
+  inverse_cancels(law, x, z)
+  rational.order_chains(law.of(y, x), law.of(law.rest(z, x), x), z)
+}

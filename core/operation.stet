@@ -9,13 +9,13 @@
 // - Swapping the operands changes nothing.
 // - Inverting both operands inverts the result.
 
-part proofs/entries
+part proofs/entries, proofs/ends
 
 import ./cells { Cells, Run }
 import ./fraction { Fraction, Wide }
 import ./law { Law }
 import ./rational { Rational, order }
-import ./scale { Scale }
+import ./scale { Scale, gap_from }
 
 // The highest cell that an entry can name. A table that reaches it takes 2 GB.
 pub const max_cell = 65_535
@@ -116,6 +116,8 @@ inline fn Operation.lookup(self, i: Int, j: Int) -> Int {
 
 // Returns the lowest cell that holds a result for some numbers in cells a and b.
 inline fn Operation.lowest(self, a: Int, b: Int) -> Int {
+  claim min(a, b) >= -@last_cell and result == lowest_cell(@scale, a, b)
+
   if min(a, b) == -@last_cell { return -@last_cell }
 
   // A gap doesn't include its lower end, so the results then start just above that end's result.
@@ -123,14 +125,47 @@ inline fn Operation.lowest(self, a: Int, b: Int) -> Int {
   @lookup(a >> 1, b >> 1) | ((a | b) & 1)
 }
 
-// Returns the cells that hold a result for some numbers in runs a and b. There are no holes between
-// the lowest and the highest, since the operation is continuous.
-pub inline fn Operation.of_runs(self, a: Run, b: Run) -> Run {
-  Run { first: @lowest(a.first, b.first), last: -@lowest(-a.last, -b.last) }
+// True if some numbers in cells a and b have their result in `cell`. Here and below, cells are
+// those of the whole line, where the identity is in the cell `origin`.
+pub spec fn Operation.gives(self, origin: Int, a: Int, b: Int, cell: Int) -> Bool {
+  opaque
+
+  any x: Rational {
+    any y: Rational {
+      @scale.law.covers(x)
+        and @scale.cell(x) + origin == a
+        and @scale.law.covers(y)
+        and @scale.cell(y) + origin == b
+        and @scale.cell(@scale.law.of(x, y)) + origin == cell
+    }
+  }
 }
 
-// Adds the results for every two numbers in a and b to `out`. In these sets, the identity is in the
-// cell `origin`.
+pub spec fn Operation.runs_give(self, origin: Int, a: Run, b: Run, cell: Int) -> Bool {
+  any i: Int {
+    any j: Int { a.has(i) and b.has(j) and @gives(origin, i, j, cell) }
+  }
+}
+
+pub spec fn Operation.sets_give<n>(self, origin: Int, a: Cells<n>, b: Cells<n>, cell: Int) -> Bool {
+  any i: Int {
+    any j: Int { a.holds(i) and b.holds(j) and @gives(origin, i, j, cell) }
+  }
+}
+
+// Returns the cells that hold a result for some numbers in runs a and b. There are no holes between
+// the lowest and the highest, since the operation is continuous.
+pub inline fn Operation.of_runs(self, a: Run, b: Run, origin: Int) -> Run {
+  proved require a.first <= a.last and b.first <= b.last
+  claim every cell: Int { result.has(cell) == @runs_give(origin, a, b, cell) }
+
+  (x, y) = (a.shifted(-origin), b.shifted(-origin))
+  run = Run { first: @lowest(x.first, y.first), last: -@lowest(-x.last, -y.last) }.shifted(origin)
+  proof ends_are_right(self, origin, a, b, run)
+  run
+}
+
+// Adds the results for every two numbers in a and b to `out`.
 pub inline fn Operation.combine<n>(
   self,
   a: Cells<n>,
@@ -138,9 +173,45 @@ pub inline fn Operation.combine<n>(
   origin: Int,
   edit out: Cells<n>,
 ) {
+  claim every cell: Int {
+    out.holds(cell) == ((old out).holds(cell) or @sets_give(origin, a, b, cell))
+  }
+
   for x in a.runs() {
-    for y in b.runs() {
-      out.add(@of_runs(x.shifted(-origin), y.shifted(-origin)).shifted(origin))
+    invariant _rest.reads(a)
+    invariant every cell: Int {
+      out.holds(cell)
+        == ((old out).holds(cell) or any i: Int {
+          any j: Int {
+            i < _rest.next_cell() and a.holds(i) and b.holds(j) and @gives(origin, i, j, cell)
+          }
+        })
     }
+
+    @combine_run(x, b, origin, edit out)
+  }
+}
+
+inline fn Operation.combine_run<n>(self, a: Run, b: Cells<n>, origin: Int, edit out: Cells<n>) {
+  proved require a.first <= a.last
+  claim every cell: Int {
+    out.holds(cell)
+      == ((old out).holds(cell) or any i: Int {
+        any j: Int { a.has(i) and b.holds(j) and @gives(origin, i, j, cell) }
+      })
+  }
+
+  for y in b.runs() {
+    invariant _rest.reads(b)
+    invariant every cell: Int {
+      out.holds(cell)
+        == ((old out).holds(cell) or any i: Int {
+          any j: Int {
+            j < _rest.next_cell() and a.has(i) and b.holds(j) and @gives(origin, i, j, cell)
+          }
+        })
+    }
+
+    out.add(@of_runs(a, y, origin))
   }
 }
