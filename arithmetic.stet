@@ -5,23 +5,33 @@ part of sorn
 
 pub fn NumberLine.negate<n>(self, x: Uncertain<n>) -> Uncertain<n> {
   claim every cell: Int { result.cells.holds(cell) == x.cells.holds(-cell) }
+  claim every value: Rational { @has(result, value.negated()) == @has(x, value) } by {
+    points.cell_of_negative(@points, value)
+  }
+
   claim result.may_divide_by_zero == x.may_divide_by_zero
 
   @derived(x.cells.negated(), x, x)
 }
 
 pub fn NumberLine.add<n>(self, a: Uncertain<n>, b: Uncertain<n>) -> Uncertain<n> {
+  claim @has_all_results(result, a, :add, b)
+  claim @has_only_results(result, a, :add, b)
   claim result.may_divide_by_zero == (a.may_divide_by_zero or b.may_divide_by_zero)
   claim never allocates
 
   var cells = Cells<n>.empty()
   @sums.combine(a.cells, b.cells, 0, edit cells)
+  proof sums_are_true(@points, @sums)
   @derived(cells, a, b)
 }
 
 pub fn NumberLine.subtract<n>(self, a: Uncertain<n>, b: Uncertain<n>) -> Uncertain<n> {
+  claim @has_all_results(result, a, :subtract, b)
+  claim @has_only_results(result, a, :subtract, b)
   claim result.may_divide_by_zero == (a.may_divide_by_zero or b.may_divide_by_zero)
 
+  proof differences_are_sums(@points)
   @add(a, @negate(b))
 }
 

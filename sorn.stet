@@ -2,7 +2,7 @@
 
 pub module
 
-part arithmetic, formulas, narrowing
+part arithmetic, formulas, narrowing, meaning, proofs/arithmetic
 
 import scan
 import ./core/cells { Cells, Run, highest_cell, zero }
@@ -79,30 +79,73 @@ pub fn NumberLine.parse<n>(text: Str) -> NumberLine<n> fails InvalidLine | Inval
 
 pub fn NumberLine.table_bytes<n>(self) -> Int { @sums.byte_size() + @products.byte_size() }
 
-pub fn NumberLine.nothing<n>(self) -> Uncertain<n> { @holding(Cells<n>.empty()) }
+pub fn NumberLine.nothing<n>(self) -> Uncertain<n> {
+  claim every cell: Int { not result.cells.holds(cell) }
 
-pub fn NumberLine.everything<n>(self) -> Uncertain<n> { @holding(Cells<n>.of(@whole())) }
+  @holding(Cells<n>.empty())
+}
+
+pub fn NumberLine.everything<n>(self) -> Uncertain<n> {
+  claim @fits(result) and every x: Rational { @has(result, x) }
+
+  @holding(Cells<n>.of(@whole()))
+}
 
 // Returns the point that equals this value, or else the gap that it's in.
-pub fn NumberLine.number<n>(self, value: Fraction) -> Uncertain<n> { @cover([Range.point(value)]) }
+pub fn NumberLine.number<n>(self, value: Fraction) -> Uncertain<n> {
+  claim every cell: Int {
+    result.cells.holds(cell) == (cell == @points.cell(value.value()))
+  }
+
+  proof points.point_meets_one_cell(@points, value)
+  @cover([Range.point(value)])
+}
 
 // Returns the smallest set that has all of these ranges. An end that isn't one of the line's points
 // moves outward to the next one, and is open there.
 pub fn NumberLine.cover<n>(self, ranges: [Range]) -> Uncertain<n> {
+  claim every cell: Int {
+    result.cells.holds(cell) == any range in ranges { @points.meets(range, cell) }
+  }
+
+  claim @fits(result)
+
   var cells = Cells<n>.empty()
-  for range in ranges { cells.add(@points.run_of(range)) }
+  for done, range in ranges {
+    invariant every cell: Int {
+      cells.holds(cell) == any earlier in ranges[..done] { @points.meets(earlier, cell) }
+    }
+
+    cells.add(@points.run_of(range))
+  }
+
   @holding(cells)
 }
 
 // Returns the set as separate ranges, from the lowest to the highest.
 pub fn NumberLine.ranges<n>(self, x: Uncertain<n>) -> List<Range> {
   require @owns(x)
+  claim every value: Rational {
+    @has(x, value) == any range in result { range.has(value) }
+  }
 
-  x.cells.runs().map(run => @points.range_of(run))
+  var ranges = List<Range>()
+  for run in x.cells.runs() {
+    invariant _rest.reads(x.cells)
+    invariant every value: Rational {
+      (@has(x, value) and @points.cell(value) < _rest.next_cell())
+        == any range in ranges { range.has(value) }
+    }
+
+    ranges.push(@points.range_of(run))
+  }
+
+  ranges
 }
 
 pub fn NumberLine.contains<n>(self, x: Uncertain<n>, value: Fraction) -> Bool {
   require @owns(x)
+  claim result == @has(x, value.value())
 
   x.cells.has(@points.cell_of(value))
 }
@@ -133,7 +176,11 @@ pub fn NumberLine.read<n>(self, text: Str) -> Uncertain<n> fails InvalidRange | 
   Uncertain { ..@cover(ranges), may_divide_by_zero }
 }
 
-pub fn Uncertain.is_empty<n>(self) -> Bool { @cells.is_empty() }
+pub fn Uncertain.is_empty<n>(self) -> Bool {
+  claim result == every cell: Int { not @cells.holds(cell) }
+
+  @cells.is_empty()
+}
 
 pub fn Uncertain.has_zero<n>(self) -> Bool {
   claim result == @cells.holds(0)
@@ -142,12 +189,20 @@ pub fn Uncertain.has_zero<n>(self) -> Bool {
 }
 
 pub fn NumberLine.union<n>(self, a: Uncertain<n>, b: Uncertain<n>) -> Uncertain<n> {
+  claim every cell: Int {
+    result.cells.holds(cell) == (a.cells.holds(cell) or b.cells.holds(cell))
+  }
+
   claim result.may_divide_by_zero == (a.may_divide_by_zero or b.may_divide_by_zero)
 
   @derived(a.cells.union(b.cells), a, b)
 }
 
 pub fn NumberLine.intersection<n>(self, a: Uncertain<n>, b: Uncertain<n>) -> Uncertain<n> {
+  claim every cell: Int {
+    result.cells.holds(cell) == (a.cells.holds(cell) and b.cells.holds(cell))
+  }
+
   claim result.may_divide_by_zero == (a.may_divide_by_zero or b.may_divide_by_zero)
 
   @derived(a.cells.intersection(b.cells), a, b)

@@ -55,7 +55,24 @@ pub spec fn Points.positive(self) -> Scale {
   Scale { law: :multiplication, rising: @rising[@rising.size / 2..] }
 }
 
-pub spec fn Points.cell(self, x: Rational) -> Int { @line().cell(x) }
+pub spec fn Points.has_cell(self, cell: Int) -> Bool { -2 * @rising.size < cell < 2 * @rising.size }
+
+pub spec fn Points.cell(self, x: Rational) -> Int {
+  claim @has_cell(result)
+  claim sign(result) == sign(x.above)
+
+  unfold @line().is_valid()
+  scale.compares_by_cell(@line(), x, 0)
+  unfold order(x, @line().point(0))
+  @line().cell(x)
+}
+
+pub proof fn cell_of_negative(points: Points, x: Rational) {
+  claim points.cell(x.negated()) == -points.cell(x)
+
+  scale.cell_of_inverse(points.line(), x)
+  unfold points.line().law.inverse(x)
+}
 
 pub spec fn Points.meets(self, range: Range, cell: Int) -> Bool {
   any x: Rational { range.has(x) and @cell(x) == cell }

@@ -2,12 +2,23 @@
 
 import scan { ParseError, Scanner }
 import ./fraction { Fraction }
+import ./rational { Rational }
 
 pub table Operator | symbol: Str | precedence: Int {
   add              | "+"         | 1
   subtract         | "-"         | 1
   multiply         | "*"         | 2
   divide           | "/"         | 2
+}
+
+// Returns the true result, or none for a division by zero.
+pub spec fn Operator.of(self, x: Rational, y: Rational) -> Rational? {
+  match self {
+    :add => x.plus(y)
+    :subtract => x.plus(y.negated())
+    :multiply => x.times(y)
+    :divide => if y.above == 0 { none } else { x.times(y.reciprocal()) }
+  }
 }
 
 // An operand is the position of an earlier step.

@@ -167,3 +167,18 @@ proof fn run_meets_range(points: Points, range: Range, run: Run) {
     prove range.has(points.shared(range, cell))
   }
 }
+
+pub proof fn point_meets_one_cell(points: Points, value: Fraction) {
+  spec point = Range.point(value)
+
+  claim every cell: Int {
+    points.meets(point, cell) == (cell == points.cell(value.value()))
+  }
+
+  prove point.has(value.value())
+  prove every x: Rational {
+    if point.has(x) { points.cell(x) == points.cell(value.value()) }
+  } by {
+    range_is_in_run(points, point, x)
+  }
+}

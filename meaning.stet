@@ -1,0 +1,66 @@
+// What a set means, in the words that the claims use. None of this is built into a program.
+
+part of sorn
+
+spec fn NumberLine.has<n>(self, set: Uncertain<n>, x: Rational) -> Bool {
+  set.cells.holds(@points.cell(x))
+}
+
+// True if the set has no cell beyond the ends of this line, as is so of any that the line makes.
+spec fn NumberLine.fits<n>(self, set: Uncertain<n>) -> Bool {
+  every cell: Int {
+    if set.cells.holds(cell) { @points.has_cell(cell) }
+  }
+}
+
+// Every possible true result is in the set.
+spec fn NumberLine.has_all_results<n>(
+  self,
+  set: Uncertain<n>,
+  a: Uncertain<n>,
+  operator: Operator,
+  b: Uncertain<n>,
+) -> Bool {
+  every x: Rational {
+    every y: Rational {
+      if @has(a, x) and @has(b, y) and operator.of(x, y) is some(z) { @has(set, z) }
+    }
+  }
+}
+
+// Each point or gap of the set holds a true result, so an end is only closed if a result is there.
+spec fn NumberLine.has_only_results<n>(
+  self,
+  set: Uncertain<n>,
+  a: Uncertain<n>,
+  operator: Operator,
+  b: Uncertain<n>,
+) -> Bool {
+  every cell: Int {
+    if set.cells.holds(cell) {
+      any i: Int {
+        any j: Int {
+          a.cells.holds(i) and b.cells.holds(j) and gives(@points, i, operator, j, cell)
+        }
+      }
+    }
+  }
+}
+
+// True if some numbers in cells i and j have their true result in `cell`.
+spec fn gives(line: Points, i: Int, operator: Operator, j: Int, cell: Int) -> Bool {
+  opaque
+
+  claim if result {
+    line.has_cell(i) and line.has_cell(j) and line.has_cell(cell)
+  }
+
+  any x: Rational {
+    any y: Rational {
+      line.cell(x) == i
+        and line.cell(y) == j
+        and operator.of(x, y) is some(z)
+        and line.cell(z) == cell
+    }
+  }
+}
