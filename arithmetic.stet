@@ -36,6 +36,8 @@ pub fn NumberLine.subtract<n>(self, a: Uncertain<n>, b: Uncertain<n>) -> Uncerta
 }
 
 pub fn NumberLine.multiply<n>(self, a: Uncertain<n>, b: Uncertain<n>) -> Uncertain<n> {
+  claim @has_all_results(result, a, :multiply, b)
+  claim if @fits(a) and @fits(b) { @has_only_results(result, a, :multiply, b) }
   claim result.may_divide_by_zero == (a.may_divide_by_zero or b.may_divide_by_zero)
   claim never allocates
 
@@ -48,26 +50,67 @@ pub fn NumberLine.multiply<n>(self, a: Uncertain<n>, b: Uncertain<n>) -> Uncerta
   @products.combine(a_below, b_below, one, edit above)
   @products.combine(a_above, b_below, one, edit below)
   @products.combine(a_below, b_above, one, edit below)
-  if (a.has_zero() and not b.is_empty()) or (b.has_zero() and not a.is_empty()) { above.add(zero) }
+  proof signs_are_covered(self, a, b, above, below)
+  if (a.has_zero() and not b.is_empty()) or (b.has_zero() and not a.is_empty()) {
+    proof zero_is_a_product(self, a, b)
+    above.add(zero)
+  }
+
   @derived(above.union(below.negated()), a, b)
 }
 
 // Divides by all of b's values but zero, and flags the result if b has that. It's as tight as a
 // table of its own would be, since a reciprocal is never widened.
 pub fn NumberLine.divide<n>(self, a: Uncertain<n>, b: Uncertain<n>) -> Uncertain<n> {
+  claim @has_all_results(result, a, :divide, b)
+  claim if @fits(a) and @fits(b) { @has_only_results(result, a, :divide, b) }
   claim result.may_divide_by_zero == (b.has_zero() or a.may_divide_by_zero or b.may_divide_by_zero)
   claim never allocates
 
+  proof quotients_are_products(@points)
   @multiply(a, @reciprocal(b))
 }
 
 pub fn NumberLine.reciprocal<n>(self, x: Uncertain<n>) -> Uncertain<n> {
+  claim every value: Rational {
+    if value.above != 0 and @has(x, value) { @has(result, value.reciprocal()) }
+  } by {
+    points.cell_of_reciprocal(@points, value)
+  }
+
+  claim if @fits(x) {
+    every cell: Int {
+      result.cells.holds(cell)
+        == (cell != 0 and @points.has_cell(cell) and x.cells.holds(mirrored(@points, cell)))
+    }
+  }
+
   claim result.may_divide_by_zero == (x.has_zero() or x.may_divide_by_zero)
 
   // Each side of zero is mirrored around its own 1 or -1.
   one = @points.cell_of_one()
   var cells = Cells<n>.empty()
-  for run in x.cells.without(Cells<n>.of(zero)).runs() {
+  nonzero = x.cells.without(Cells<n>.of(zero))
+  for run in nonzero.runs() {
+    invariant _rest.reads(nonzero)
+    invariant every cell: Int {
+      if nonzero.holds(cell) and cell < _rest.next_cell() { cells.holds(mirrored(@points, cell)) }
+    }
+
+    invariant if @fits(x) {
+      every cell: Int {
+        if cells.holds(cell) {
+          cell != 0 and @points.has_cell(cell) and x.cells.holds(mirrored(@points, cell))
+        }
+      }
+    }
+
+    prove not nonzero.holds(0) and not run.has(0)
+    prove nonzero.holds(run.first) and nonzero.holds(run.last)
+    prove every cell: Int {
+      if run.has(mirrored(@points, cell)) { nonzero.holds(mirrored(@points, cell)) }
+    }
+
     cells.add(run.negated().shifted(2 * one * run.first.sign()))
   }
 

@@ -37,12 +37,20 @@ spec fn NumberLine.has_only_results<n>(
   b: Uncertain<n>,
 ) -> Bool {
   every cell: Int {
-    if set.cells.holds(cell) {
-      any i: Int {
-        any j: Int {
-          a.cells.holds(i) and b.cells.holds(j) and gives(@points, i, operator, j, cell)
-        }
-      }
+    if set.cells.holds(cell) { @has_result_in(cell, a, operator, b) }
+  }
+}
+
+spec fn NumberLine.has_result_in<n>(
+  self,
+  cell: Int,
+  a: Uncertain<n>,
+  operator: Operator,
+  b: Uncertain<n>,
+) -> Bool {
+  any i: Int {
+    any j: Int {
+      a.cells.holds(i) and b.cells.holds(j) and gives(@points, i, operator, j, cell)
     }
   }
 }

@@ -10,7 +10,7 @@ import ./core/fraction
 import ./core/operation { Operation, max_cell }
 import ./core/points { Points }
 import ./core/range
-import ./core/rational
+import ./core/rational { sign }
 import ./core/syntax { Operator, Step }
 
 pub type Fraction = fraction.Fraction

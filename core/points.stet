@@ -5,7 +5,7 @@ part proofs/points
 import sha256
 import ./cells { Run }
 import ./fraction { Fraction }
-import ./law
+import ./law { Law }
 import ./range { End, Range, is_inside }
 import ./rational { Rational, order, sign }
 import ./scale { Scale, is_rising }

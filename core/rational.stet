@@ -21,6 +21,10 @@ pub spec fn order(x: Rational, y: Rational) -> Int {
 
 pub spec fn Rational.negated(self) -> Rational { Rational { above: -@above, below: @below } }
 
+pub spec fn Rational.abs(self) -> Rational {
+  if @above < 0 { @negated() } else { self }
+}
+
 // Zero has no reciprocal, and is left as it is.
 pub spec fn Rational.reciprocal(self) -> Rational {
   if @above == 0 { return self }
@@ -83,4 +87,10 @@ pub spec fn one_less(x: Rational) -> Rational {
   claim order(result, x) < 0
 
   Rational { above: x.above - x.below, below: x.below }
+}
+
+pub proof fn product_of_negatives(x: Rational, y: Rational) {
+  claim x.negated().times(y) == x.times(y).negated()
+    and x.times(y.negated()) == x.times(y).negated()
+  claim x.negated().times(y.negated()) == x.times(y)
 }

@@ -182,3 +182,37 @@ pub proof fn point_meets_one_cell(points: Points, value: Fraction) {
     range_is_in_run(points, point, x)
   }
 }
+
+// The positive half of the line is the scale for multiplication, shifted so that 1 is its cell 0.
+pub proof fn cell_of_positive(points: Points, x: Rational) {
+  require x.above > 0
+  claim points.cell(x) == points.positive().cell(x) + points.rising.size
+
+  half = points.rising.size / 2
+  between = (min(points.cell(x) - 2 * half, points.positive().cell(x)) + 1) >> 1
+  if points.positive().has_point(between) {
+    unfold is_mirrored(points.rising)
+    if between < 0 {
+      unfold Law.multiplication.inverse(points.rising[half - between].value())
+    }
+
+    prove points.positive().point(between) == points.line().point(between + half)
+    scale.compares_by_cell(points.positive(), x, between)
+    scale.compares_by_cell(points.line(), x, between + half)
+  }
+}
+
+// Each side of zero is mirrored around its own 1 or -1.
+pub proof fn cell_of_reciprocal(points: Points, x: Rational) {
+  claim points.cell(x.reciprocal()) == 2 * points.rising.size * sign(x.above) - points.cell(x)
+
+  if x.above != 0 {
+    size = x.abs()
+    cell_of_negative(points, x)
+    cell_of_negative(points, x.reciprocal())
+    cell_of_positive(points, size)
+    cell_of_positive(points, size.reciprocal())
+    scale.cell_of_inverse(points.positive(), size)
+    unfold Law.multiplication.inverse(size)
+  }
+}
