@@ -121,10 +121,37 @@ pub fn NumberLine.reciprocal<n>(self, x: Uncertain<n>) -> Uncertain<n> {
 
 // This is tighter than multiplying x by itself, which lets the two factors differ.
 pub fn NumberLine.square<n>(self, x: Uncertain<n>) -> Uncertain<n> {
+  claim every value: Rational {
+    if @has(x, value) { @has(result, value.times(value)) }
+  } by {
+    square_is_of_magnitude(@points, value)
+  }
+
+  // A point may only be the square of an irrational number, which is then between the two factors.
+  claim every cell: Int {
+    if result.cells.holds(cell) { @has_square_in(cell, x) }
+  }
+
   claim result.may_divide_by_zero == x.may_divide_by_zero
 
   var cells = Cells<n>.empty()
-  for run in x.cells.union(x.cells.negated()).positive().runs() { cells.add(@square_of(run)) }
+  magnitudes = x.cells.union(x.cells.negated()).positive()
+  for run in magnitudes.runs() {
+    invariant _rest.reads(magnitudes)
+    invariant every value: Rational {
+      if magnitudes.holds(@points.cell(value)) and @points.cell(value) < _rest.next_cell() {
+        cells.holds(@points.cell(value.times(value)))
+      }
+    }
+
+    invariant every cell: Int {
+      if cells.holds(cell) { @has_square_in(cell, x) }
+    }
+
+    cells.add(@square_of(run))
+  }
+
+  proof result_is_given(@points, rational.whole(0), :multiply, rational.whole(0))
   if x.has_zero() { cells.add(zero) }
   @derived(cells, x, x)
 }
@@ -132,6 +159,21 @@ pub fn NumberLine.square<n>(self, x: Uncertain<n>) -> Uncertain<n> {
 // Returns the cells that hold the squares of a run of positive cells.
 fn NumberLine.square_of<n>(self, run: Run) -> Run {
   proved require run.first <= run.last
+  claim run.first > 0 and @points.has_cell(run.last)
+  claim every x: Rational {
+    if run.has(@points.cell(x)) { result.has(@points.cell(x.times(x))) }
+  } by {
+    products_are_found(@points, @products, x, x)
+  }
+
+  claim every cell: Int {
+    if result.has(cell) {
+      any i: Int { run.has(i) and gives_for_any_signs(@points, i, i, cell) }
+    }
+  } by {
+    products_are_true(@points, @products)
+    operation.result_is_on_diagonal(@products, @points.rising.size, run, cell)
+  }
 
   @products.of_runs(run, run, @points.cell_of_one())
 }

@@ -55,6 +55,11 @@ spec fn NumberLine.has_result_in<n>(
   }
 }
 
+// True if two numbers from the same point or gap of the set have their product in the cell.
+spec fn NumberLine.has_square_in<n>(self, cell: Int, set: Uncertain<n>) -> Bool {
+  any i: Int { set.cells.holds(i) and gives(@points, i, :multiply, i, cell) }
+}
+
 // True if some numbers in cells i and j have their true result in `cell`.
 spec fn gives(line: Points, i: Int, operator: Operator, j: Int, cell: Int) -> Bool {
   opaque

@@ -153,11 +153,16 @@ pub spec fn Operation.sets_give<n>(self, origin: Int, a: Cells<n>, b: Cells<n>, 
   }
 }
 
+pub spec fn Operation.has_run(self, origin: Int, run: Run) -> Bool {
+  -@last_cell <= run.first - origin <= run.last - origin <= @last_cell
+}
+
 // Returns the cells that hold a result for some numbers in runs a and b. There are no holes between
 // the lowest and the highest, since the operation is continuous.
 pub inline fn Operation.of_runs(self, a: Run, b: Run, origin: Int) -> Run {
   proved require a.first <= a.last and b.first <= b.last
   claim every cell: Int { result.has(cell) == @runs_give(origin, a, b, cell) }
+  claim @has_run(origin, a) and @has_run(origin, b)
 
   (x, y) = (a.shifted(-origin), b.shifted(-origin))
   run = Run { first: @lowest(x.first, y.first), last: -@lowest(-x.last, -y.last) }.shifted(origin)

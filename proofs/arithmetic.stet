@@ -214,14 +214,18 @@ proof fn zero_is_a_product<n>(line: NumberLine<n>, a: Uncertain<n>, b: Uncertain
   require any i: Int { a.cells.holds(i) }, any j: Int { b.cells.holds(j) }
   claim if line.fits(a) and line.fits(b) { line.has_result_in(0, a, :multiply, b) }
 
-  prove every cell: Int {
-    if (a.cells.holds(cell) or b.cells.holds(cell)) and line.points.has_cell(cell) {
-      gives(line.points, 0, :multiply, cell, 0) and gives(line.points, cell, :multiply, 0, 0)
+  zero_times_anything(line.points)
+}
+
+proof fn zero_times_anything(line: Points) {
+  claim every cell: Int {
+    if line.has_cell(cell) {
+      gives(line, 0, :multiply, cell, 0) and gives(line, cell, :multiply, 0, 0)
     }
   } by {
-    x = line.points.line().member(cell)
-    result_is_given(line.points, rational.whole(0), :multiply, x)
-    result_is_given(line.points, x, :multiply, rational.whole(0))
+    x = line.line().member(cell)
+    result_is_given(line, rational.whole(0), :multiply, x)
+    result_is_given(line, x, :multiply, rational.whole(0))
   }
 }
 
@@ -253,4 +257,12 @@ proof fn quotients_are_products(line: Points) {
       result_is_given(line, x, :divide, y.reciprocal())
     }
   }
+}
+
+proof fn square_is_of_magnitude(line: Points, x: Rational) {
+  claim x.abs().times(x.abs()) == x.times(x)
+  claim line.cell(x.abs()) == max(line.cell(x), -line.cell(x))
+
+  rational.product_of_negatives(x, x)
+  points.cell_of_negative(line, x)
 }
