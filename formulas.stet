@@ -23,8 +23,36 @@ pub fn NumberLine.evaluate<n>(
   formula: Formula,
   values: Map<Text, Uncertain<n>>,
 ) -> Uncertain<n> fails UnknownName {
+  spec steps = formula.steps
+
+  claim if succeeds {
+    every numbers: Numbers {
+      if has_every_name(steps, numbers) and @allows(values, numbers) {
+        @accounts_for(result, true_value(steps, steps.size - 1, numbers))
+      }
+    }
+  }
+
+  claim if succeeds and uses_flagged(steps, steps.size - 1, values) { result.may_divide_by_zero }
+  claim fails == any step in steps { step is :named(name) and not values.has(name) }
+
   var results = List<Uncertain<n>>()
-  for step in formula.steps {
+  for done, step in formula.steps {
+    invariant results.size == done
+    invariant every earlier in steps[..done] {
+      if earlier is :named(name) { values.has(name) }
+    }
+
+    invariant every at in 0..done {
+      if uses_flagged(steps, at, values) { results[at].may_divide_by_zero }
+    }
+
+    invariant every numbers: Numbers {
+      if has_every_name(steps, numbers) and @allows(values, numbers) {
+        every at in 0..done { @accounts_for(results[at], true_value(steps, at, numbers)) }
+      }
+    }
+
     results.push(match step {
       :constant(value) => @number(value)
       :named(name) => @value_of(name, values)
@@ -38,12 +66,18 @@ pub fn NumberLine.evaluate<n>(
 }
 
 fn NumberLine.value_of<n>(self, name: Str, values: Map<Text, Uncertain<n>>) -> Uncertain<n> {
+  claim if succeeds { values.get(name) == result and @owns(result) } else { not values.has(name) }
+
   value = values.get(name) else fail UnknownName { name }
   if not @owns(value) { panic("a set from another number line was given") }
   value
 }
 
 fn NumberLine.apply<n>(self, operator: Operator, a: Uncertain<n>, b: Uncertain<n>) -> Uncertain<n> {
+  claim @has_all_results(result, a, operator, b)
+  claim result.may_divide_by_zero
+    == (a.may_divide_by_zero or b.may_divide_by_zero or (operator == :divide and b.has_zero()))
+
   match operator {
     :add => @add(a, b)
     :subtract => @subtract(a, b)

@@ -77,3 +77,32 @@ spec fn gives(line: Points, i: Int, operator: Operator, j: Int, cell: Int) -> Bo
     }
   }
 }
+
+// True if each name's number is in that name's set.
+spec fn NumberLine.allows<n>(self, sets: Map<Text, Uncertain<n>>, numbers: Numbers) -> Bool {
+  every name, x in numbers.named { sets.get(name) is some(set) and @has(set, x) }
+}
+
+spec fn has_every_name(steps: [Step], numbers: Numbers) -> Bool {
+  every step in steps {
+    if step is :named(name) { numbers.named.has(name) }
+  }
+}
+
+// True if the step's value depends on a name whose set is flagged.
+spec fn uses_flagged<n>(steps: [Step], at: Int, sets: Map<Text, Uncertain<n>>) -> Bool {
+  decreases at
+
+  0 <= at < steps.size and match steps[at] {
+    :constant(_) => false
+    :named(name) => sets.get(name) is some(set) and set.may_divide_by_zero
+    :negate(x) | :square(x) => x < at and uses_flagged(steps, x, sets)
+    :binary(_, a, b) =>
+      max(a, b) < at and (uses_flagged(steps, a, sets) or uses_flagged(steps, b, sets))
+  }
+}
+
+// The set has the true value, or else it's flagged because there isn't one.
+spec fn NumberLine.accounts_for<n>(self, set: Uncertain<n>, value: Rational?) -> Bool {
+  if value is some(x) { @has(set, x) } else { set.may_divide_by_zero }
+}

@@ -11,7 +11,7 @@ import ./core/operation { Operation, max_cell }
 import ./core/points { Points }
 import ./core/range
 import ./core/rational { sign }
-import ./core/syntax { Operator, Step }
+import ./core/syntax { Numbers, Operator, Step, true_value }
 
 pub type Fraction = fraction.Fraction
 pub type Numerator = fraction.Numerator

@@ -29,6 +29,28 @@ pub type Step =
   | square(Size)
   | binary(Operator, Size, Size)
 
+// One exact number for each name.
+pub spec data Numbers { named: SpecMap<Text, Rational> }
+
+// Returns the true value of a step, or none if it divides by zero or needs a name with no number.
+pub spec fn true_value(steps: [Step], at: Int, numbers: Numbers) -> Rational? {
+  decreases at
+
+  if not 0 <= at < steps.size { return none }
+  match steps[at] {
+    :constant(value) => value.value()
+    :named(name) => numbers.named.get(name)
+    :negate(x) if x < at => (try true_value(steps, x, numbers)).negated()
+    :square(x) if x < at => {
+      base = try true_value(steps, x, numbers)
+      base.times(base)
+    }
+    :binary(operator, a, b) if max(a, b) < at =>
+      operator.of(try true_value(steps, a, numbers), try true_value(steps, b, numbers))
+    else => none
+  }
+}
+
 // The formula's value is that of the last step.
 pub fn parse_formula(text: Str) -> List<Step> fails ParseError {
   var input = scan.new(text), builder = Builder { steps: [] }
