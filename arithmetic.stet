@@ -158,8 +158,8 @@ pub fn NumberLine.square<n>(self, x: Uncertain<n>) -> Uncertain<n> {
 
 // Returns the cells that hold the squares of a run of positive cells.
 fn NumberLine.square_of<n>(self, run: Run) -> Run {
-  proved require run.first <= run.last
-  claim run.first > 0 and @points.has_cell(run.last)
+  require 0 < run.first <= run.last <= @points.last_cell()
+  claim never panics
   claim every x: Rational {
     if run.has(@points.cell(x)) { result.has(@points.cell(x.times(x))) }
   } by {

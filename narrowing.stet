@@ -193,6 +193,15 @@ fn NumberLine.left_operands<n>(
   right: Uncertain<n>,
   results: Uncertain<n>,
 ) -> Uncertain<n> {
+  claim every x: Rational {
+    every y: Rational {
+      if @has(right, y) and operator.of(x, y) is some(z) and @has(results, z) { @has(result, x) }
+    }
+  } by {
+    sums_are_undone(@points, x, y)
+    products_are_undone(@points, x, y)
+  }
+
   match operator {
     :add => @subtract(results, right)
     :subtract => @add(results, right)
@@ -208,6 +217,15 @@ fn NumberLine.right_operands<n>(
   left: Uncertain<n>,
   results: Uncertain<n>,
 ) -> Uncertain<n> {
+  claim every x: Rational {
+    every y: Rational {
+      if @has(left, x) and operator.of(x, y) is some(z) and @has(results, z) { @has(result, y) }
+    }
+  } by {
+    sums_are_undone(@points, x, y)
+    products_are_undone(@points, x, y)
+  }
+
   match operator {
     :add => @subtract(results, left)
     :subtract => @subtract(left, results)
@@ -219,21 +237,63 @@ fn NumberLine.right_operands<n>(
 // Returns the values that make one of `products` when they're multiplied by some value of `other`.
 // Division alone would lose solutions, since anything times zero is zero.
 fn NumberLine.factors<n>(self, products: Uncertain<n>, other: Uncertain<n>) -> Uncertain<n> {
+  claim every x: Rational {
+    every y: Rational {
+      if @has(other, y) and @has(products, x.times(y)) { @has(result, x) }
+    }
+  } by {
+    products_are_undone(@points, x, y)
+  }
+
   if products.has_zero() and other.has_zero() { @everything() } else { @divide(products, other) }
 }
 
 // Returns the values, of either sign, whose squares are in `squares`.
 fn NumberLine.square_roots<n>(self, squares: Uncertain<n>) -> Uncertain<n> {
-  // Squares rise with the positive cells, so two binary searches over those find a run's roots.
-  count = @points.last_cell()
+  claim every x: Rational {
+    if @has(squares, x.times(x)) { @has(result, x) }
+  } by {
+    square_is_of_magnitude(@points, x)
+  }
+
   var roots = squares.cells.intersection(Cells<n>.of(zero))
-  for run in squares.cells.positive().runs() {
-    too_low = count.partition_point(i => @square_of(Run.single(i + 1)).last < run.first)
-    last = count.partition_point(i => @square_of(Run.single(i + 1)).first <= run.last)
-    roots.add(Run { first: too_low + 1, last })
+  positive = squares.cells.positive()
+  for run in positive.runs() {
+    invariant _rest.reads(positive)
+    invariant every x: Rational {
+      if x.above >= 0
+          and @has(squares, x.times(x))
+          and @points.cell(x.times(x)) < max(1, _rest.next_cell()) {
+        roots.holds(@points.cell(x))
+      }
+    }
+
+    roots.add(@positive_roots(run))
   }
 
   @holding(roots.union(roots.negated()))
+}
+
+fn NumberLine.positive_roots<n>(self, squares: Run) -> Run {
+  claim every x: Rational {
+    if x.above > 0 and squares.has(@points.cell(x.times(x))) { result.has(@points.cell(x)) }
+  }
+
+  // Squares rise with the positive cells, so two binary searches over those find the roots.
+  count = @points.last_cell()
+  too_low = count.partition_point(i => @square_of(Run.single(i + 1)).last < squares.first)
+  last = count.partition_point(i => @square_of(Run.single(i + 1)).first <= squares.last)
+  proof {
+    if too_low > 0 {
+      squares_bound_others(@points, too_low, @square_of(Run.single(too_low)))
+    }
+
+    if last < count {
+      squares_bound_others(@points, last + 1, @square_of(Run.single(last + 1)))
+    }
+  }
+
+  Run { first: too_low + 1, last }
 }
 
 fn Uncertain.without_zero<n>(self) -> Uncertain<n> {

@@ -2,15 +2,17 @@
 
 pub module
 
-part arithmetic, formulas, narrowing, meaning, proofs/arithmetic
+part arithmetic, formulas, narrowing, meaning, proofs/arithmetic, proofs/narrowing
 
 import scan
 import ./core/cells { Cells, Run, highest_cell, zero }
 import ./core/fraction
+import ./core/law { Law }
 import ./core/operation { Operation, max_cell }
 import ./core/points { Points }
 import ./core/range
-import ./core/rational { sign }
+import ./core/rational { order, sign }
+import ./core/scale
 import ./core/syntax { Numbers, Operator, Step, true_value }
 
 pub type Fraction = fraction.Fraction

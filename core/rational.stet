@@ -94,3 +94,17 @@ pub proof fn product_of_negatives(x: Rational, y: Rational) {
     and x.times(y.negated()) == x.times(y).negated()
   claim x.negated().times(y.negated()) == x.times(y)
 }
+
+pub proof fn subtracting_undoes_adding(x: Rational, y: Rational) {
+  claim order(x.plus(y).plus(y.negated()), x) == 0 and order(x.plus(y).plus(x.negated()), y) == 0
+  claim order(x.plus(y.negated()).plus(y), x) == 0
+  claim order(x.plus(x.plus(y.negated()).negated()), y) == 0
+}
+
+pub proof fn dividing_undoes_multiplying(x: Rational, y: Rational) {
+  require y.above != 0
+  claim order(x.times(y).times(y.reciprocal()), x) == 0
+  claim order(x.times(y.reciprocal()).times(y), x) == 0
+}
+
+pub proof fn product_commutes(x: Rational, y: Rational) { claim x.times(y) == y.times(x) }
