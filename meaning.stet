@@ -106,3 +106,36 @@ spec fn uses_flagged<n>(steps: [Step], at: Int, sets: Map<Text, Uncertain<n>>) -
 spec fn NumberLine.accounts_for<n>(self, set: Uncertain<n>, value: Rational?) -> Bool {
   if value is some(x) { @has(set, x) } else { set.may_divide_by_zero }
 }
+
+// True if each step has a true value, and it's in that step's set.
+spec fn NumberLine.has_values<n>(
+  self,
+  sets: [Uncertain<n>],
+  steps: [Step],
+  numbers: Numbers,
+) -> Bool {
+  sets.size == steps.size and every at in 0..steps.size {
+    true_value(steps, at, numbers) is some(x) and @has(sets[at], x)
+  }
+}
+
+spec fn only_shrank<n>(before: [Uncertain<n>], after: [Uncertain<n>]) -> Bool {
+  after.size == before.size and every at in 0..after.size { is_subset(after[at], before[at]) }
+}
+
+spec fn is_subset<n>(a: Uncertain<n>, b: Uncertain<n>) -> Bool {
+  every cell: Int {
+    if a.cells.holds(cell) { b.cells.holds(cell) }
+  }
+}
+
+spec fn NumberLine.keeps_solutions<n>(
+  self,
+  steps: [Step],
+  before: [Uncertain<n>],
+  after: [Uncertain<n>],
+) -> Bool {
+  every numbers: Numbers {
+    if @has_values(before, steps, numbers) { @has_values(after, steps, numbers) }
+  }
+}

@@ -103,18 +103,37 @@ fn NumberLine.starting_sets<n>(
 // Removes each cell of a name's set that leads to an empty set when it's that name's only cell,
 // until none does. Returns false if a set becomes empty.
 fn NumberLine.try_each_cell<n>(self, system: System, edit sets: [Uncertain<n>]) -> Bool {
+  claim only_shrank(old sets, sets) and @keeps_solutions(system.steps, old sets, sets)
+  claim result or every numbers: Numbers { not @has_values(old sets, system.steps, numbers) }
+
   var trial = copy sets
   loop {
+    invariant only_shrank(old sets, sets) and @keeps_solutions(system.steps, old sets, sets)
+
     var has_shrunk = false
     for _, at in system.named {
-      for cell in -@points.last_cell()..=@points.last_cell() {
+      invariant only_shrank(old sets, sets) and @keeps_solutions(system.steps, old sets, sets)
+
+      for cell in -@points.last_cell()..@points.last_cell() + 1 {
+        invariant only_shrank(old sets, sets) and @keeps_solutions(system.steps, old sets, sets)
+
         if not sets[at].cells.has(cell) { continue }
         alone = Cells<n>.of(Run.single(cell))
         trial.copy_from(sets)
         trial[at].cells = alone
+        prove every numbers: Numbers {
+          if @has_values(sets, system.steps, numbers)
+              and true_value(system.steps, at, numbers) is some(x)
+              and @points.cell(x) == cell {
+            @has_values(trial, system.steps, numbers)
+          }
+        }
+
         if @propagate(system, edit trial, system.affected[at]) { continue }
 
+        spec before = sets
         sets[at].cells = sets[at].cells.without(alone)
+        prove @keeps_solutions(system.steps, before, sets)
         if not @propagate(system, edit sets, system.affected[at]) { return false }
         has_shrunk = true
       }
@@ -127,9 +146,14 @@ fn NumberLine.try_each_cell<n>(self, system: System, edit sets: [Uncertain<n>]) 
 // Revises the steps in `start`, and then each one that's affected, until no set shrinks. Returns
 // false if one becomes empty.
 fn NumberLine.propagate<n>(self, system: System, edit sets: [Uncertain<n>], start: [Size]) -> Bool {
+  claim only_shrank(old sets, sets) and @keeps_solutions(system.steps, old sets, sets)
+  claim result or every numbers: Numbers { not @has_values(old sets, system.steps, numbers) }
+
   var waiting = Deque<Size>(), is_waiting = List.filled(sets.size, false), shrunk = List<Size>()
   var arriving = copy start
   loop {
+    invariant only_shrank(old sets, sets) and @keeps_solutions(system.steps, old sets, sets)
+
     for at in arriving {
       if not replace(edit is_waiting[at], true) { waiting.push_back(at) }
     }
@@ -137,7 +161,7 @@ fn NumberLine.propagate<n>(self, system: System, edit sets: [Uncertain<n>], star
     at = waiting.pop_front() else return true
     is_waiting[at] = false
     shrunk.clear()
-    @revise(system.steps[at], at, edit sets, edit shrunk)
+    @revise(system.steps, at, edit sets, edit shrunk)
     arriving.clear()
     for changed in shrunk {
       if sets[changed].is_empty() { return false }
@@ -150,12 +174,14 @@ fn NumberLine.propagate<n>(self, system: System, edit sets: [Uncertain<n>], star
 // Adds the steps whose sets shrink to `shrunk`.
 fn NumberLine.revise<n>(
   self,
-  step: Step,
+  steps: [Step],
   at: Size,
   edit sets: [Uncertain<n>],
   edit shrunk: List<Size>,
 ) {
-  match step {
+  claim only_shrank(old sets, sets) and @keeps_solutions(steps, old sets, sets)
+
+  match steps[at] {
     :constant(_) | :named(_) => {}
     :negate(x) => {
       restrict(edit sets, at, @negate(sets[x]), edit shrunk)
@@ -167,7 +193,9 @@ fn NumberLine.revise<n>(
     }
     :binary(operator, a, b) => {
       restrict(edit sets, at, @apply(operator, sets[a], sets[b]), edit shrunk)
+      prove @keeps_solutions(steps, old sets, sets)
       restrict(edit sets, a, @left_operands(operator, sets[b], sets[at]), edit shrunk)
+      prove @keeps_solutions(steps, old sets, sets)
       restrict(edit sets, b, @right_operands(operator, sets[a], sets[at]), edit shrunk)
     }
   }
@@ -179,6 +207,14 @@ fn restrict<n>(
   allowed: Uncertain<n>,
   edit shrunk: List<Size>,
 ) {
+  claim sets.size == (old sets).size and at < sets.size
+  claim every other in 0..sets.size {
+    every cell: Int {
+      sets[other].cells.holds(cell)
+        == ((old sets)[other].cells.holds(cell) and (other != at or allowed.cells.holds(cell)))
+    }
+  }
+
   cells = sets[at].cells.intersection(allowed.cells)
   if cells != sets[at].cells {
     sets[at].cells = cells

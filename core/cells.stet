@@ -29,6 +29,10 @@ pub Cells is Equal
 pub fn highest_cell(words: Size) -> Int { 32 * words - 1 }
 
 pub spec fn Cells.holds<n>(self, cell: Int) -> Bool {
+  opaque
+
+  claim if result { -32 * n < cell < 32 * n }
+
   bit = cell + 32 * n - 1
   0 <= bit < 64 * n - 1 and has_bit(@words[bit / 64], bit % 64)
 }
