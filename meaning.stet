@@ -139,3 +139,47 @@ spec fn NumberLine.keeps_solutions<n>(
     if @has_values(before, steps, numbers) { @has_values(after, steps, numbers) }
   }
 }
+
+// True if none of the equations divides by zero, and the two sides of each are equal.
+spec fn is_solution(equations: [Equation], numbers: Numbers) -> Bool {
+  every equation in equations {
+    has_value_everywhere(equation.steps, numbers)
+      and is_zero(equation.steps, equation.steps.size - 1, numbers)
+  }
+}
+
+spec fn has_value_everywhere(steps: [Step], numbers: Numbers) -> Bool {
+  every at in 0..steps.size { true_value(steps, at, numbers) is not none }
+}
+
+spec fn is_zero(steps: [Step], at: Int, numbers: Numbers) -> Bool {
+  true_value(steps, at, numbers) is some(x) and x.above == 0
+}
+
+spec fn is_narrower<n>(a: Uncertain<n>, b: Uncertain<n>) -> Bool {
+  is_subset(a, b) and (a.may_divide_by_zero or not b.may_divide_by_zero)
+}
+
+spec fn are_narrower<n>(after: Map<Text, Uncertain<n>>, before: Map<Text, Uncertain<n>>) -> Bool {
+  every name: Text {
+    if before.get(name) is some(set) {
+      after.get(name) is some(narrowed) and is_narrower(narrowed, set)
+    } else {
+      not after.has(name)
+    }
+  }
+}
+
+// True if each name's step has a set that came from that name's own, which this line owns.
+spec fn NumberLine.start_from<n>(
+  self,
+  sets: [Uncertain<n>],
+  steps: [Step],
+  values: Map<Text, Uncertain<n>>,
+) -> Bool {
+  sets.size == steps.size and every at in 0..steps.size {
+    if steps[at] is :named(name) {
+      values.get(name) is some(set) and @owns(set) and is_narrower(sets[at], set)
+    }
+  }
+}

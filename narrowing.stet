@@ -26,14 +26,35 @@ pub fn NumberLine.narrow<n>(
   values: Map<Text, Uncertain<n>>,
   effort: Effort = :thorough,
 ) -> Map<Text, Uncertain<n>>? fails UnknownName {
+  // No solution is lost.
+  claim if succeeds {
+    every numbers: Numbers {
+      if is_solution(equations, numbers) and @allows(values, numbers) {
+        result is some(narrowed) and @allows(narrowed, numbers)
+      }
+    }
+  }
+
+  // No name is added or dropped, no set gains a value, and none loses its flag.
+  claim if succeeds and result is some(narrowed) { are_narrower(narrowed, values) }
+
   system = System(equations)
   var sets = @starting_sets(system, values)
+  spec start = sets
   may_divide_by_zero = sets.any(x => x.may_divide_by_zero)
   if not @propagate(system, edit sets, List.filled_by(sets.size, at => at)) { return none }
   if effort == :thorough and not @try_each_cell(system, edit sets) { return none }
 
+  prove only_shrank(start, sets) and @keeps_solutions(system.steps, start, sets)
   var narrowed = values
   for name, at in system.named {
+    invariant are_narrower(narrowed, values)
+    invariant every numbers: Numbers {
+      if @has_values(sets, system.steps, numbers) and @allows(values, numbers) {
+        @allows(narrowed, numbers)
+      }
+    }
+
     narrowed[name] = Uncertain { ..sets[at], may_divide_by_zero }
   }
 
@@ -48,20 +69,53 @@ type System {
   // For each step, the steps to look at again when its set shrinks: itself, and those that use it.
   affected: List<List<Size>> = [],
 }
+  claim every name, at in @named { at < @steps.size and @steps[at] == :named(name) }
+
+spec fn System.is_solved_by(self, numbers: Numbers) -> Bool {
+  has_value_everywhere(@steps, numbers)
+    and every at in @differences { is_zero(@steps, at, numbers) }
+}
 
 fn System.new(equations: [Equation]) -> System {
+  claim every numbers: Numbers {
+    if is_solution(equations, numbers) { result.is_solved_by(numbers) }
+  }
+
   var system = System {}
   for equation in equations {
+    invariant every numbers: Numbers {
+      if is_solution(equations, numbers) { system.is_solved_by(numbers) }
+    }
+
     var moved = List<Size>()
-    for step in equation.steps {
-      moved.push(match step {
+    for done, step in equation.steps {
+      invariant moved.size == done and every at in moved { at < system.steps.size }
+      invariant every numbers: Numbers {
+        if is_solution(equations, numbers) {
+          system.is_solved_by(numbers) and every at in 0..done {
+            true_value(system.steps, moved[at], numbers) == true_value(equation.steps, at, numbers)
+          }
+        }
+      }
+
+      spec before = system
+      at = match step {
         :constant(_) => system.push(step, [])
         :named(name) => system.step_named(name)
         :negate(x) => system.push(:negate(moved[x]), [moved[x]])
         :square(x) => system.push(:square(moved[x]), [moved[x]])
         :binary(operator, a, b) =>
           system.push(:binary(operator, moved[a], moved[b]), [moved[a], moved[b]])
-      })
+      }
+
+      prove system.extends(before, at)
+      prove every numbers: Numbers {
+        if is_solution(equations, numbers) {
+          true_value(system.steps, at, numbers) == true_value(equation.steps, done, numbers)
+        }
+      }
+
+      moved.push(at)
     }
 
     system.differences.push(moved[moved.size - 1])
@@ -70,7 +124,23 @@ fn System.new(equations: [Equation]) -> System {
   system
 }
 
+// True if this is `before` with the step at this position, whether or not that one is new.
+spec fn System.extends(self, before: System, at: Int) -> Bool {
+  at < @steps.size
+    and @steps.size == max(before.steps.size, at + 1)
+    and at <= before.steps.size
+    and @differences == before.differences
+    and every numbers: Numbers {
+      every earlier in 0..before.steps.size {
+        true_value(@steps, earlier, numbers) == true_value(before.steps, earlier, numbers)
+      }
+    }
+}
+
 fn System.push(edit self, take step: Step, operands: [Size]) -> Size {
+  claim result == (old @steps).size and @extends(old self, result) and @steps[result] == step
+
+  proof earlier_values_stay(@steps, step)
   at = @steps.size
   @steps.push(step)
   @affected.push([at])
@@ -79,6 +149,8 @@ fn System.push(edit self, take step: Step, operands: [Size]) -> Size {
 }
 
 fn System.step_named(edit self, name: Str) -> Size {
+  claim @extends(old self, result) and @steps[result] is :named(found) and found == name
+
   if not @named.has(name) { @named[name] = @push(:named(name), []) }
   @named[name]
 }
@@ -90,13 +162,45 @@ fn NumberLine.starting_sets<n>(
   system: System,
   values: Map<Text, Uncertain<n>>,
 ) -> List<Uncertain<n>> fails UnknownName {
-  var sets = system.steps.map(step => match step {
-    :constant(value) => @number(value)
-    :named(name) => @value_of(name, values)
-    :negate(_) | :square(_) | :binary(_, _, _) => @everything()
-  })
+  claim if succeeds {
+    every numbers: Numbers {
+      if system.is_solved_by(numbers) and @allows(values, numbers) {
+        @has_values(result, system.steps, numbers)
+      }
+    }
+  }
 
-  for at in system.differences { sets[at] = @holding(Cells<n>.of(zero)) }
+  claim if succeeds { @start_from(result, system.steps, values) }
+
+  var sets = List<Uncertain<n>>()
+  for done, step in system.steps {
+    invariant @start_from(sets, system.steps[..done], values)
+    invariant every numbers: Numbers {
+      if @allows(values, numbers) {
+        every at in 0..done {
+          if true_value(system.steps, at, numbers) is some(x) { @has(sets[at], x) }
+        }
+      }
+    }
+
+    sets.push(match step {
+      :constant(value) => @number(value)
+      :named(name) => @value_of(name, values)
+      :negate(_) | :square(_) | :binary(_, _, _) => @everything()
+    })
+  }
+
+  for at in system.differences {
+    invariant @start_from(sets, system.steps, values)
+    invariant every numbers: Numbers {
+      if system.is_solved_by(numbers) and @allows(values, numbers) {
+        @has_values(sets, system.steps, numbers)
+      }
+    }
+
+    sets[at].cells = sets[at].cells.intersection(Cells<n>.of(zero))
+  }
+
   sets
 }
 

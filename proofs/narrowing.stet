@@ -84,3 +84,28 @@ proof fn squares_bound_others(line: Points, cell: Int, squares: Run) {
     squares_rise(line, member, x)
   }
 }
+
+proof fn earlier_values_stay(steps: [Step], step: Step) {
+  claim every numbers: Numbers {
+    every at in 0..steps.size {
+      true_value(steps + [step], at, numbers) == true_value(steps, at, numbers)
+    }
+  } by {
+    earlier_value_stays(steps, step, at, numbers)
+  }
+}
+
+proof fn earlier_value_stays(steps: [Step], step: Step, at: Int, numbers: Numbers) {
+  require 0 <= at < steps.size
+  decreases at
+  claim true_value(steps + [step], at, numbers) == true_value(steps, at, numbers)
+
+  if steps[at] is :negate(x) | :square(x) and x < at {
+    earlier_value_stays(steps, step, x, numbers)
+  }
+
+  if steps[at] is :binary(_, a, b) and max(a, b) < at {
+    earlier_value_stays(steps, step, a, numbers)
+    earlier_value_stays(steps, step, b, numbers)
+  }
+}
