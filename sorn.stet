@@ -9,7 +9,7 @@ import ./core/cells { Cells, Run, highest_cell, zero }
 import ./core/fraction
 import ./core/law { Law }
 import ./core/operation { Operation, max_cell }
-import ./core/points { Points }
+import ./core/points { Points, is_needed }
 import ./core/range
 import ./core/rational { order, sign }
 import ./core/scale
@@ -58,6 +58,10 @@ pub InvalidLine is Shown {
 // Builds the tables, in time and memory that grow with the square of the number of fractions.
 // The exact points are 0, 1, -1, and the chosen fractions with their negatives and reciprocals.
 pub fn NumberLine.new<n>(chosen: [Fraction]) -> NumberLine<n> fails InvalidLine {
+  claim if succeeds {
+    every point: Fraction { result.points.rising.has(point) == is_needed(point, chosen) }
+  }
+
   points = Points(chosen)
   if points.last_cell() > max_cell { fail :too_many_points }
   if points.last_cell() > highest_cell(n) {
