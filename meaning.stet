@@ -148,6 +148,12 @@ spec fn is_solution(equations: [Equation], numbers: Numbers) -> Bool {
   }
 }
 
+spec fn uses_name(equations: [Equation], name: Str) -> Bool {
+  any equation in equations {
+    any step in equation.steps { step is :named(used) and used == name }
+  }
+}
+
 spec fn has_value_everywhere(steps: [Step], numbers: Numbers) -> Bool {
   every at in 0..steps.size { true_value(steps, at, numbers) is not none }
 }

@@ -37,6 +37,9 @@ pub fn NumberLine.narrow<n>(
 
   // No name is added or dropped, no set gains a value, and none loses its flag.
   claim if succeeds and result is some(narrowed) { are_narrower(narrowed, values) }
+  claim if fails {
+    any name: Text { uses_name(equations, name) and not values.has(name) }
+  }
 
   system = System(equations)
   var sets = @starting_sets(system, values)
@@ -76,19 +79,29 @@ spec fn System.is_solved_by(self, numbers: Numbers) -> Bool {
     and every at in @differences { is_zero(@steps, at, numbers) }
 }
 
+spec fn System.only_has_names_of(self, equations: [Equation]) -> Bool {
+  every step in @steps {
+    if step is :named(name) { uses_name(equations, name) }
+  }
+}
+
 fn System.new(equations: [Equation]) -> System {
   claim every numbers: Numbers {
     if is_solution(equations, numbers) { result.is_solved_by(numbers) }
   }
 
+  claim result.only_has_names_of(equations)
+
   var system = System {}
   for equation in equations {
+    invariant system.only_has_names_of(equations)
     invariant every numbers: Numbers {
       if is_solution(equations, numbers) { system.is_solved_by(numbers) }
     }
 
     var moved = List<Size>()
     for done, step in equation.steps {
+      invariant system.only_has_names_of(equations)
       invariant moved.size == done and every at in moved { at < system.steps.size }
       invariant every numbers: Numbers {
         if is_solution(equations, numbers) {
@@ -130,6 +143,7 @@ spec fn System.extends(self, before: System, at: Int) -> Bool {
     and @steps.size == max(before.steps.size, at + 1)
     and at <= before.steps.size
     and @differences == before.differences
+    and @steps[..before.steps.size] == before.steps
     and every numbers: Numbers {
       every earlier in 0..before.steps.size {
         true_value(@steps, earlier, numbers) == true_value(before.steps, earlier, numbers)
@@ -171,6 +185,9 @@ fn NumberLine.starting_sets<n>(
   }
 
   claim if succeeds { @start_from(result, system.steps, values) }
+  claim if fails {
+    any step in system.steps { step is :named(name) and not values.has(name) }
+  }
 
   var sets = List<Uncertain<n>>()
   for done, step in system.steps {
