@@ -32,6 +32,14 @@ test "what isn't a number, or doesn't fit, is refused" {
   expect Fraction.parse(text) fails InvalidFraction { .. }
 }
 
+test "a decimal is read exactly, however many zeros it has" (digits: u32, places: u8) {
+  zeros = "0".repeat(places)
+  expected = Fraction(-Int(digits), 1_000)
+  expect Fraction.parse("-{zeros}{digits / 1_000}.{Int(digits % 1_000).zero_pad(3)}{zeros}")
+    == expected
+  expect Fraction.parse("-{digits}{zeros}/1000{zeros}") == expected
+}
+
 test "a fraction reads back from its text" (numerator: Numerator, denominator: Denominator) {
   value = Fraction(numerator, denominator)
   expect Fraction.parse("{value}") == value

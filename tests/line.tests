@@ -1,8 +1,8 @@
 import sim
 import sorn { Denominator, Equation, Formula, Fraction, NumberLine, Numerator, Range, Uncertain }
 import tasks
-import ./fixture { Fixture }
-import ./model { Operator, ratio }
+import ./fixture { Fixture, Shape, three_words }
+import ./model { Operator, Piece, ratio }
 
 fn small_line() -> NumberLine<1> { NumberLine<1>.parse("2, 10") }
 
@@ -62,6 +62,16 @@ test "a line only owns the sets of lines with the same points" {
   x = small_line().everything()
   expect NumberLine<1>.parse("0.1, -2").owns(x)
   expect not NumberLine<1>.parse("3, 10").owns(x)
+}
+
+test "one different point is enough to tell two lines apart" {
+  chosen = List.filled_by(63, i => Fraction(i + 2))
+  x = NumberLine<8>(chosen).everything()
+  for at in 0..chosen.size {
+    var others = copy chosen
+    others[at] = Fraction(2 * at + 5, 2)
+    expect not NumberLine<8>(others).owns(x)
+  }
 }
 
 // Each place where a set can be given to a line.
@@ -162,4 +172,27 @@ test "every number is inside the one range that stands for it" (
     expect range.low is :unbounded or (range.low is :open(low) and low.is_below(value))
     expect range.high is :unbounded or (range.high is :open(high) and value.is_below(high))
   }
+}
+
+test "a set is rising ranges that don't touch, and reads back from its text" (
+  shape: Shape,
+  is_flagged: Bool,
+) {
+  fixture = three_words()
+  line = fixture.line
+  pieces = fixture.pick(shape)
+  x = line.union(
+    fixture.set(pieces),
+    line.read(if is_flagged { "division by zero" } else { "nothing" }),
+  )
+  expect line.read(line.text(x)) == x
+
+  var runs = List<List<Piece>>()
+  for at, piece in fixture.pieces {
+    if not pieces.has(piece) { continue }
+    if at == 0 or not pieces.has(fixture.pieces[at - 1]) { runs.push([]) }
+    runs[runs.size - 1].push(piece)
+  }
+
+  expect line.ranges(x).map(range => line.cover([range])) == runs.map(run => fixture.set(run))
 }

@@ -1,0 +1,26 @@
+// Returns how many factors of x the steps multiply together.
+fn factors(steps: [Step]) -> i128 {
+  var counts = List<i128>()
+  for step in steps {
+    counts.push(match step {
+      :named(_) => 1
+      :square(x) => 2 * counts[x]
+      :binary(:multiply, a, b) => counts[a] + counts[b]
+      else => panic("a power only multiplies")
+    })
+  }
+
+  counts[counts.size - 1]
+}
+
+type Exponent = u64 where it > 0
+
+// No line has points that are close enough to tell the highest powers apart.
+test "a power has as many factors as its exponent" (exponent: Exponent) {
+  expect factors(parse_formula("x^{exponent}")) == exponent
+}
+
+test "every bit of an exponent counts" {
+  exponent = (u64(1) << 63) | (u64(1) << each(0..64))
+  expect factors(parse_formula("x^{exponent}")) == exponent
+}
