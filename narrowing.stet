@@ -101,7 +101,6 @@ fn System.new(equations: [Equation]) -> System {
 
     var moved = List<Size>()
     for done, step in equation.steps {
-      invariant system.only_has_names_of(equations)
       invariant moved.size == done and every at in moved { at < system.steps.size }
       invariant every numbers: Numbers {
         if is_solution(equations, numbers) {
@@ -154,7 +153,6 @@ spec fn System.extends(self, before: System, at: Int) -> Bool {
 fn System.push(edit self, take step: Step, operands: [Size]) -> Size {
   claim result == (old @steps).size and @extends(old self, result) and @steps[result] == step
 
-  proof earlier_values_stay(@steps, step)
   at = @steps.size
   @steps.push(step)
   @affected.push([at])

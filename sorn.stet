@@ -117,14 +117,7 @@ pub fn NumberLine.cover<n>(self, ranges: [Range]) -> Uncertain<n> {
   claim @fits(result)
 
   var cells = Cells<n>.empty()
-  for done, range in ranges {
-    invariant every cell: Int {
-      cells.holds(cell) == any earlier in ranges[..done] { @points.meets(earlier, cell) }
-    }
-
-    cells.add(@points.run_of(range))
-  }
-
+  for range in ranges { cells.add(@points.run_of(range)) }
   @holding(cells)
 }
 

@@ -59,7 +59,6 @@ pub fn Cells.is_empty<n>(self) -> Bool {
   claim result == every cell: Int { not @holds(cell) }
 
   proof if @words.find_where(word => word != 0) is some(index) {
-    prove has_bit(@words[index], @words[index].trailing_zeros())
     prove @holds(64 * index + @words[index].trailing_zeros() - highest_cell(n))
   }
 

@@ -47,8 +47,6 @@ pub proof fn keeps_order(law: Law, x: Rational, y: Rational, z: Rational) {
   claim order(law.of(x, z), law.of(y, z)) == order(x, y)
   claim order(law.of(z, x), law.of(z, y)) == order(x, y)
 
-  commutes(law, x, z)
-  commutes(law, y, z)
   if law == :addition {
     rational.adding_keeps_order(x, y, z)
   } else {
@@ -63,7 +61,6 @@ pub proof fn rises(law: Law, x: Rational, y: Rational, p: Rational, q: Rational)
 
   keeps_order(law, y, q, x)
   keeps_order(law, x, p, q)
-  rational.order_chains(law.of(x, y), law.of(x, q), law.of(p, q))
 }
 
 pub proof fn inverts_back(law: Law, x: Rational) {
@@ -94,7 +91,5 @@ pub proof fn compares_with_rest(law: Law, y: Rational, z: Rational, x: Rational)
   require law.covers(x)
   claim order(y, law.rest(z, x)) == order(law.of(y, x), z)
 
-  keeps_order(law, y, law.rest(z, x), x)
   inverse_cancels(law, x, z)
-  rational.order_chains(law.of(y, x), law.of(law.rest(z, x), x), z)
 }

@@ -60,11 +60,10 @@ pub fn Operation.new(law: Law, rising: [Fraction]) -> Operation {
   var entries = List<u16>()
   entries.reserve(rising.size * rising.size)
   for i, a in rising {
-    invariant entries.size == i * i and are_right(entries, scale)
-
     // The results rise along a row, so each search goes on from where the last one stopped.
     var cell = 0
     for j in -i..i + 1 {
+      // The entry for i and j is the next to be pushed, and all those before it are right.
       invariant entries.size == i * i + i + j and are_right(entries, scale)
       invariant cell == if j == -i { 0 } else { exact_cell(scale, i, j - 1) }
       invariant cell >= 0

@@ -71,7 +71,6 @@ pub proof fn cell_of_negative(points: Points, x: Rational) {
   claim points.cell(x.negated()) == -points.cell(x)
 
   scale.cell_of_inverse(points.line(), x)
-  unfold points.line().law.inverse(x)
 }
 
 pub spec fn Points.meets(self, range: Range, cell: Int) -> Bool {
@@ -121,16 +120,13 @@ pub fn Points.cell_of(self, value: Fraction) -> Int {
   is_point = @rising.get(below) is some(point) and not magnitude.is_below(point)
   cell = if is_point { 2 * below } else { 2 * below - 1 }
   proof {
-    unfold @line().is_valid()
     if below > 0 {
       scale.compares_by_cell(@line(), magnitude.value(), below - 1)
     }
 
     scale.compares_by_cell(@line(), magnitude.value(), min(below, @rising.size - 1))
-    unfold order(@rising[0].value(), magnitude.value())
     prove cell == @cell(magnitude.value())
     scale.cell_of_inverse(@line(), value.value())
-    unfold @line().law.inverse(value.value())
   }
 
   if value.numerator < 0 { -cell } else { cell }
@@ -175,9 +171,6 @@ fn Points.end(self, cell: Int, outward: Int) -> End {
     is_inside(result, x, outward) == (sign(@cell(x) - cell) != outward)
   } by {
     if @line().has_point(cell / 2) { scale.compares_by_cell(@line(), x, cell / 2) }
-    if @line().has_point((cell + outward) / 2) {
-      scale.compares_by_cell(@line(), x, (cell + outward) / 2)
-    }
   }
 
   if cell % 2 == 0 { return :closed(@point(cell)) }
@@ -187,6 +180,5 @@ fn Points.end(self, cell: Int, outward: Int) -> End {
 fn Points.point(self, cell: Int) -> Fraction {
   claim @line().has_point(cell / 2) and result.value() == @line().point(cell / 2)
 
-  proof scale.point_is_mirrored(@line(), cell / 2)
   if cell < 0 { @rising[-cell / 2].negated() } else { @rising[cell / 2] }
 }

@@ -74,10 +74,6 @@ pub fn Range.new(low: End, high: End) -> Range fails InvalidRange {
   claim if succeeds { result.low == low and result.high == high }
   claim if fails {
     every x: Rational { not is_between(low, x, high) }
-  } by {
-    if low is :closed(a) | :open(a) and high is :closed(b) | :open(b) {
-      rational.order_chains(a.value(), x, b.value())
-    }
   }
 
   holds_a_number = match (low, high) {

@@ -106,5 +106,3 @@ pub proof fn dividing_undoes_multiplying(x: Rational, y: Rational) {
   claim order(x.times(y).times(y.reciprocal()), x) == 0
   claim order(x.times(y.reciprocal()).times(y), x) == 0
 }
-
-pub proof fn product_commutes(x: Rational, y: Rational) { claim x.times(y) == y.times(x) }

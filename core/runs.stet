@@ -80,9 +80,8 @@ inline fn Edges.next(edit self) -> Int? {
   }
 
   while @pending == 0 {
-    invariant @words == old @words
-      and old @next_bit <= @next_bit
-      and is_level(@words, old @next_bit, @next_bit)
+    // No edge has been passed over.
+    invariant is_level(@words, old @next_bit, @next_bit)
 
     proof level_up_to(self, old @next_bit, 64)
     @next_bit = proof_only(64 * @unread)

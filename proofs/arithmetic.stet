@@ -14,8 +14,6 @@ proof fn sums_are_true(line: Points, sums: Operation) {
     every y: Rational {
       sums.gives(0, line.cell(x), line.cell(y), line.cell(x.plus(y)))
     }
-  } by {
-    unfold sums.scale.law.of(x, y)
   }
 
   claim every i: Int {
@@ -25,7 +23,6 @@ proof fn sums_are_true(line: Points, sums: Operation) {
       }
     }
   } by {
-    unfold sums.gives(0, i, j, cell)
     prove every x: Rational {
       every y: Rational {
         gives(
@@ -36,9 +33,6 @@ proof fn sums_are_true(line: Points, sums: Operation) {
           sums.scale.cell(sums.scale.law.of(x, y)),
         )
       }
-    } by {
-      unfold sums.scale.law.of(x, y)
-      result_is_given(line, x, :add, y)
     }
   }
 }
@@ -51,14 +45,12 @@ proof fn differences_are_sums(line: Points) {
       }
     }
   } by {
-    unfold gives(line, i, :add, j, cell)
     prove every x: Rational {
       every y: Rational {
         gives(line, line.cell(x), :subtract, -line.cell(y), line.cell(x.plus(y)))
       }
     } by {
       points.cell_of_negative(line, y)
-      result_is_given(line, x, :subtract, y.negated())
     }
   }
 }
@@ -74,17 +66,10 @@ proof fn products_are_found(line: Points, products: Operation, x: Rational, y: R
   }
 
   if cell != 0 {
-    rational.product_of_negatives(x, y)
-    prove x.abs().times(y.abs()) == x.times(y).abs()
     unfold products.scale.law.of(x.abs(), y.abs())
-    points.cell_of_negative(line, x)
     points.cell_of_negative(line, y)
     points.cell_of_negative(line, x.times(y))
     points.cell_of_positive(line, x.abs())
-    points.cell_of_positive(line, y.abs())
-    points.cell_of_positive(line, x.times(y).abs())
-    prove products.scale.cell(products.scale.law.of(x.abs(), y.abs())) + line.rising.size
-      == max(cell, -cell)
   }
 }
 
@@ -110,12 +95,9 @@ proof fn product_is_true(line: Points, x: Rational, y: Rational) {
 
   unfold half.law.of(x, y)
   rational.product_of_negatives(x, y)
-  points.cell_of_positive(line, x)
-  points.cell_of_positive(line, y)
   points.cell_of_positive(line, x.times(y))
   points.cell_of_negative(line, x)
   points.cell_of_negative(line, y)
-  points.cell_of_negative(line, x.times(y))
   result_is_given(line, x, :multiply, y)
   result_is_given(line, x.negated(), :multiply, y)
   result_is_given(line, x, :multiply, y.negated())
@@ -131,7 +113,6 @@ proof fn products_are_true(line: Points, products: Operation) {
       }
     }
   } by {
-    unfold products.gives(line.rising.size, i, j, cell)
     half = products.scale
     one = line.rising.size
     prove every x: Rational {
@@ -225,7 +206,6 @@ proof fn zero_times_anything(line: Points) {
   } by {
     x = line.line().member(cell)
     result_is_given(line, rational.whole(0), :multiply, x)
-    result_is_given(line, x, :multiply, rational.whole(0))
   }
 }
 
@@ -244,7 +224,6 @@ proof fn quotients_are_products(line: Points) {
       }
     }
   } by {
-    unfold gives(line, i, :multiply, j, cell)
     prove every x: Rational {
       every y: Rational {
         if y.above != 0 {
@@ -253,7 +232,6 @@ proof fn quotients_are_products(line: Points) {
       }
     } by {
       points.cell_of_reciprocal(line, y)
-      prove y.reciprocal().reciprocal() == y
       result_is_given(line, x, :divide, y.reciprocal())
     }
   }
@@ -263,6 +241,5 @@ proof fn square_is_of_magnitude(line: Points, x: Rational) {
   claim x.abs().times(x.abs()) == x.times(x)
   claim line.cell(x.abs()) == max(line.cell(x), -line.cell(x))
 
-  rational.product_of_negatives(x, x)
   points.cell_of_negative(line, x)
 }

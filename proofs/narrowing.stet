@@ -11,7 +11,6 @@ proof fn sums_are_undone(line: Points, x: Rational, y: Rational) {
     and line.cell(x.plus(difference.negated())) == line.cell(y)
 
   rational.subtracting_undoes_adding(x, y)
-  scale.cells_rise(line.line(), sum.plus(y.negated()), x)
   scale.cells_rise(line.line(), difference.plus(y), x)
   scale.cells_rise(line.line(), sum.plus(x.negated()), y)
   scale.cells_rise(line.line(), x.plus(difference.negated()), y)
@@ -26,8 +25,6 @@ proof fn products_are_undone(line: Points, x: Rational, y: Rational) {
       and line.cell(quotient.times(y)) == line.cell(x)
   }
 
-  rational.product_commutes(x, y)
-  rational.product_commutes(y, quotient)
   if y.above != 0 {
     rational.dividing_undoes_multiplying(x, y)
     scale.cells_rise(line.line(), x.times(y).times(y.reciprocal()), x)
@@ -42,8 +39,6 @@ proof fn squares_rise(line: Points, x: Rational, y: Rational) {
 
   scale.cells_rise(line.line(), x, y)
   law.rises(:multiplication, y, y, x, x)
-  unfold Law.multiplication.of(x, x)
-  unfold Law.multiplication.of(y, y)
   scale.cells_rise(line.line(), x.times(x), y.times(y))
 }
 
@@ -71,7 +66,6 @@ proof fn squares_bound_others(line: Points, cell: Int, squares: Run) {
     and squares_are_above(line, cell, squares.first - 1)
 
   member = line.line().member(cell)
-  prove squares.has(line.cell(member.times(member)))
   prove every x: Rational {
     if 0 < line.cell(x) < cell { line.cell(x.times(x)) <= squares.last }
   } by {
@@ -82,30 +76,5 @@ proof fn squares_bound_others(line: Points, cell: Int, squares: Run) {
     if cell < line.cell(x) { line.cell(x.times(x)) >= squares.first }
   } by {
     squares_rise(line, member, x)
-  }
-}
-
-proof fn earlier_values_stay(steps: [Step], step: Step) {
-  claim every numbers: Numbers {
-    every at in 0..steps.size {
-      true_value(steps + [step], at, numbers) == true_value(steps, at, numbers)
-    }
-  } by {
-    earlier_value_stays(steps, step, at, numbers)
-  }
-}
-
-proof fn earlier_value_stays(steps: [Step], step: Step, at: Int, numbers: Numbers) {
-  require 0 <= at < steps.size
-  decreases at
-  claim true_value(steps + [step], at, numbers) == true_value(steps, at, numbers)
-
-  if steps[at] is :negate(x) | :square(x) and x < at {
-    earlier_value_stays(steps, step, x, numbers)
-  }
-
-  if steps[at] is :binary(_, a, b) and max(a, b) < at {
-    earlier_value_stays(steps, step, a, numbers)
-    earlier_value_stays(steps, step, b, numbers)
   }
 }

@@ -58,10 +58,8 @@ proof fn inverses_are_mirrored(line: Scale, x: Rational, y: Rational) {
   claim line.cell(p) == -line.cell(x) and line.cell(q) == -line.cell(y)
   claim line.cell(line.law.of(p, q)) == -line.cell(line.law.of(x, y))
 
-  scale.cell_of_inverse(line, x)
   scale.cell_of_inverse(line, y)
   scale.cell_of_inverse(line, line.law.of(x, y))
-  law.inverting_spreads(line.law, x, y)
 }
 
 proof fn nothing_is_lower(line: Scale, a: Int, b: Int, x: Rational, y: Rational) {
@@ -71,7 +69,6 @@ proof fn nothing_is_lower(line: Scale, a: Int, b: Int, x: Rational, y: Rational)
 
   if min(a, b) > -line.last_cell() {
     (p, q) = (line.point(a >> 1), line.point(b >> 1))
-    scale.point_is_mirrored(line, b >> 1)
     scale.compares_by_cell(line, x, a >> 1)
     scale.compares_by_cell(line, y, b >> 1)
     law.rises(line.law, x, y, p, q)
@@ -209,7 +206,6 @@ pub proof fn result_is_on_diagonal(table: Operation, origin: Int, run: Run, cell
       }
     }
   } by {
-    nothing_is_lower(line, both.first, both.first, x, y)
     inverses_are_mirrored(line, x, y)
     nothing_is_lower(line, -both.last, -both.last, line.law.inverse(x), line.law.inverse(y))
   }

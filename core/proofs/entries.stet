@@ -13,7 +13,6 @@ proof fn row_rises(line: Scale, row: Int, column: Int) {
   scale.point_is_mirrored(line, row)
   if column == -row {
     law.inverse_cancels(line.law, a, a)
-    unfold line.is_valid()
     scale.compares_by_cell(line, value, 0)
   } else {
     scale.points_rise(line, column, column - 1)
@@ -22,24 +21,15 @@ proof fn row_rises(line: Scale, row: Int, column: Int) {
   }
 }
 
-proof fn positions_differ(row: Int, column: Int, other_row: Int, other_column: Int) {
-  require -row <= column <= row, -other_row <= other_column <= other_row
-  claim (position(row, column) == position(other_row, other_column))
-    == (row == other_row and column == other_column)
-}
-
 proof fn entry_is_added(entries: [u16], line: Scale, row: Int, column: Int, entry: u16) {
   require -row <= column <= row, entries.size == row * row + row + column
   require are_right(entries, line), entry == exact_cell(line, row, column)
   claim are_right(entries + [entry], line)
 
-  unfold position(row, column)
   prove every i in 0..line.rising.size {
     every j in -i..i + 1 {
       if position(i, j) == entries.size { i == row and j == column }
     }
-  } by {
-    positions_differ(i, j, row, column)
   }
 }
 
@@ -50,10 +40,6 @@ proof fn entry_is_read(entries: [u16], line: Scale, row: Int, column: Int) {
   claim if row * row + row + column < entries.size {
     row < line.rising.size and entries[row * row + row + column] == exact_cell(line, row, column)
   }
-
-  unfold position(row, column)
-  unfold are_right(entries, line)
-  if row >= line.rising.size { prove row * row >= line.rising.size * line.rising.size }
 }
 
 proof fn results_are_symmetric(line: Scale, i: Int, j: Int) {
@@ -66,6 +52,5 @@ proof fn results_are_symmetric(line: Scale, i: Int, j: Int) {
   scale.point_is_mirrored(line, j)
   law.commutes(line.law, line.point(i), line.point(j))
   law.commutes(line.law, line.point(-i), line.point(-j))
-  law.inverting_spreads(line.law, line.point(i), line.point(j))
   scale.cell_of_inverse(line, line.law.of(line.point(i), line.point(j)))
 }

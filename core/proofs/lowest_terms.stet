@@ -8,21 +8,11 @@ proof fn quotients_are_coprime(a: Numerator, b: Denominator) {
   claim are_coprime(a / greatest, b / greatest)
 
   (p, q) = (a / greatest, b / greatest)
-  prove a == p * greatest and b == q * greatest and q > 0
   prove every d: Int {
     if d > 1 and q % d == 0 { p % d != 0 }
   } by {
-    prove a == (p / d) * (d * greatest) and b == (q / d) * (d * greatest)
-    multiple_leaves_nothing(p / d, d * greatest)
-    multiple_leaves_nothing(q / d, d * greatest)
-    prove greatest < d * greatest <= b
     prove greatest % (d * greatest) == 0
   }
-}
-
-proof fn multiple_leaves_nothing(times: Int, divisor: Int) {
-  require divisor > 0
-  claim (times * divisor) % divisor == 0
 }
 
 // The greatest common divisor of a and b is x * a + y * b, and they're p and q times that.
@@ -59,10 +49,6 @@ proof fn denominator_is_least(a: Fraction, b: Fraction) {
 
   prove top * b.denominator == other_top * a.denominator
   found = euclid(a.denominator, top)
-  multiple_leaves_nothing(found.p, found.divisor)
-  multiple_leaves_nothing(found.q, found.divisor)
-  multiple_leaves_nothing(-found.q, found.divisor)
-  prove found.divisor <= a.denominator
   prove a.numerator % found.divisor == 0 and a.denominator % found.divisor == 0
   prove found.divisor == 1
   prove b.denominator == a.denominator * (found.x * b.denominator + found.y * other_top)

@@ -7,8 +7,6 @@ proof fn fractions_can_be_sorted(values: [Fraction]) {
     every b in values {
       every c in values { not a.is_below(c) or a.is_below(b) or b.is_below(c) }
     }
-  } by {
-    rational.order_chains(a.value(), b.value(), c.value())
   }
 }
 
@@ -28,10 +26,6 @@ proof fn deduped_is_rising(values: [Fraction]) {
     if kept.size > 0 and kept[kept.size - 1] != last {
       top = kept[kept.size - 1]
       fraction.equal_values_are_equal(top, last)
-      prove order(top.value(), last.value()) < 0
-      prove every i in 0..kept.size { order(kept[i].value(), last.value()) < 0 } by {
-        rational.order_chains(kept[i].value(), top.value(), last.value())
-      }
     }
   }
 }
@@ -42,16 +36,10 @@ proof fn completed_points_are_mirrored(rising: [Fraction], chosen: [Fraction]) {
   claim line_of(rising).is_valid() and is_mirrored(rising)
 
   prove rising.has(Fraction(0)) and rising.has(Fraction(1))
-  prove every i in 0..rising.size { rising[i].numerator >= 0 } by { prove rising.has(rising[i]) }
-  prove every i in 1..rising.size { rising[i].numerator > 0 } by {
-    unfold order(rising[0].value(), rising[i].value())
-  }
+  prove every i in 1..rising.size { rising[i].numerator > 0 }
 
-  prove rising[0] == Fraction(0)
   prove every i in 1..rising.size { has_mirror(rising, i) } by {
-    prove rising.has(rising[i])
     prove is_needed(rising[i].reciprocal(), chosen)
-    prove rising.has(rising[i].reciprocal())
   }
 
   // The mirrors fall as the points rise, which leaves each just one place to be.
@@ -59,10 +47,6 @@ proof fn completed_points_are_mirrored(rising: [Fraction], chosen: [Fraction]) {
     mirrors_fall(rising, 1, i)
     mirrors_fall(rising, i, rising.size - 1)
   }
-
-  one = rising.find(Fraction(1)) else 0
-  prove has_mirror(rising, one)
-  prove 2 * one == rising.size
 }
 
 // Returns where the reciprocal of point i is.
@@ -87,9 +71,7 @@ proof fn mirrors_fall(rising: [Fraction], i: Int, j: Int) {
 
   if i < j {
     mirrors_fall(rising, i, j - 1)
-    prove has_mirror(rising, j - 1) and has_mirror(rising, j)
     law.inverting_flips_order(:multiplication, rising[j - 1].value(), rising[j].value())
-    prove order(rising[mirror(rising, j)].value(), rising[mirror(rising, j - 1)].value()) < 0
   }
 }
 
@@ -175,7 +157,6 @@ pub proof fn point_meets_one_cell(points: Points, value: Fraction) {
     points.meets(point, cell) == (cell == points.cell(value.value()))
   }
 
-  prove point.has(value.value())
   prove every x: Rational {
     if point.has(x) { points.cell(x) == points.cell(value.value()) }
   } by {
@@ -191,14 +172,8 @@ pub proof fn cell_of_positive(points: Points, x: Rational) {
   half = points.rising.size / 2
   between = (min(points.cell(x) - 2 * half, points.positive().cell(x)) + 1) >> 1
   if points.positive().has_point(between) {
-    unfold is_mirrored(points.rising)
-    if between < 0 {
-      unfold Law.multiplication.inverse(points.rising[half - between].value())
-    }
-
     prove points.positive().point(between) == points.line().point(between + half)
     scale.compares_by_cell(points.positive(), x, between)
-    scale.compares_by_cell(points.line(), x, between + half)
   }
 }
 
@@ -208,11 +183,8 @@ pub proof fn cell_of_reciprocal(points: Points, x: Rational) {
 
   if x.above != 0 {
     size = x.abs()
-    cell_of_negative(points, x)
     cell_of_negative(points, x.reciprocal())
     cell_of_positive(points, size)
-    cell_of_positive(points, size.reciprocal())
     scale.cell_of_inverse(points.positive(), size)
-    unfold Law.multiplication.inverse(size)
   }
 }

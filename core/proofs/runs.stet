@@ -23,8 +23,5 @@ proof fn level_up_to(edges: Edges, from: Int, count: Int) {
   decreases count
   claim is_level(edges.words, from, 64 * (edges.unread - 1) + count)
 
-  if count > 0 {
-    level_up_to(edges, from, count - 1)
-    prove not has_bit(edges.pending, count - 1)
-  }
+  if count > 0 { level_up_to(edges, from, count - 1) }
 }

@@ -6,13 +6,6 @@ pub proof fn point_is_mirrored(scale: Scale, i: Int) {
   require scale.is_valid()
   claim scale.law.covers(scale.point(i))
   claim scale.point(-i) == scale.law.inverse(scale.point(i))
-
-  unfold scale.is_valid()
-  unfold scale.law.inverse(scale.law.identity())
-  if scale.has_point(i) and i != 0 {
-    prove order(scale.law.identity(), scale.rising[max(i, -i)].value()) < 0
-    unfold order(scale.law.identity(), scale.rising[max(i, -i)].value())
-  }
 }
 
 pub proof fn points_rise(scale: Scale, i: Int, j: Int) {
@@ -26,7 +19,6 @@ pub proof fn points_rise(scale: Scale, i: Int, j: Int) {
   law.inverting_flips_order(scale.law, scale.point(i), scale.point(j))
   law.inverting_flips_order(scale.law, scale.point(i), scale.point(0))
   law.inverting_flips_order(scale.law, scale.point(0), scale.point(j))
-  rational.order_chains(scale.point(i), scale.point(0), scale.point(j))
 }
 
 // A number compares with each point just as their cells compare.
@@ -35,7 +27,6 @@ pub proof fn compares_by_cell(scale: Scale, x: Rational, i: Int) {
   claim order(x, scale.point(i)) == sign(scale.cell(x) - 2 * i)
 
   compares_through(scale, x, i, scale.rising.size - 1)
-  unfold scale.cell(x)
 }
 
 proof fn compares_through(scale: Scale, x: Rational, i: Int, top: Int) {
@@ -46,7 +37,6 @@ proof fn compares_through(scale: Scale, x: Rational, i: Int, top: Int) {
   if i < top {
     compares_through(scale, x, i, top - 1)
     points_rise(scale, top, i)
-    rational.order_chains(x, scale.point(top), scale.point(i))
   }
 }
 
@@ -67,7 +57,6 @@ pub proof fn cells_rise(scale: Scale, x: Rational, y: Rational) {
   between = (min(scale.cell(x), scale.cell(y)) + 1) >> 1
   if scale.has_point(between) {
     compares_by_cell(scale, x, between)
-    compares_by_cell(scale, y, between)
     rational.order_chains(x, scale.point(between), y)
   }
 }
@@ -81,7 +70,6 @@ pub proof fn cell_of_inverse(scale: Scale, x: Rational) {
   if scale.has_point(between) {
     compares_by_cell(scale, x, between)
     compares_by_cell(scale, inverse, -between)
-    point_is_mirrored(scale, between)
     law.inverting_flips_order(scale.law, x, scale.point(between))
   }
 }
