@@ -78,6 +78,11 @@ spec fn gives(line: Points, i: Int, operator: Operator, j: Int, cell: Int) -> Bo
   }
 }
 
+// Returns the cell of the reciprocals of a cell's numbers.
+spec fn mirrored(line: Points, cell: Int) -> Int {
+  if cell < 0 { -2 * line.rising.size - cell } else { 2 * line.rising.size - cell }
+}
+
 // True if each name's number is in that name's set.
 spec fn NumberLine.allows<n>(self, sets: Map<Text, Uncertain<n>>, numbers: Numbers) -> Bool {
   every name, x in numbers.named { sets.get(name) is some(set) and @has(set, x) }

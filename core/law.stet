@@ -73,11 +73,6 @@ pub proof fn inverting_flips_order(law: Law, x: Rational, y: Rational) {
   claim order(law.inverse(x), law.inverse(y)) == order(y, x)
 }
 
-pub proof fn inverting_spreads(law: Law, x: Rational, y: Rational) {
-  require law.covers(x), law.covers(y)
-  claim law.of(law.inverse(x), law.inverse(y)) == law.inverse(law.of(x, y))
-}
-
 pub proof fn inverse_cancels(law: Law, x: Rational, z: Rational) {
   require law.covers(x)
   claim order(law.of(x, law.inverse(x)), law.identity()) == 0

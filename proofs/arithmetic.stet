@@ -209,11 +209,6 @@ proof fn zero_times_anything(line: Points) {
   }
 }
 
-// Returns the cell of the reciprocals of a cell's numbers.
-spec fn mirrored(line: Points, cell: Int) -> Int {
-  if cell < 0 { -2 * line.rising.size - cell } else { 2 * line.rising.size - cell }
-}
-
 proof fn quotients_are_products(line: Points) {
   claim every i: Int {
     every j: Int {
