@@ -50,23 +50,43 @@ There are two tables, for sums and for products. They only have entries for poin
 
 | Line | Cells | Tables | Building them | Add, multiply: 1 range each | 4 ranges each | The most ranges |
 |-|-:|-:|-:|-:|-:|-:|
-| `NumberLine<1>` | 63 | 640 B | 0.02 ms | 11, 35 ns | 95, 170 ns | 6, 10 µs |
-| `NumberLine<4>` | 255 | 10 KB | 0.1 ms | 18, 62 ns | 280, 350 ns | 110, 180 µs |
-| `NumberLine<64>` | 4,095 | 2.6 MB | 15 ms | 140, 490 ns | 1.1, 1.6 µs | 32, 47 ms |
+| `NumberLine<1>` | 63 | 640 B | 0.02 ms | 10, 33 ns | 90, 130 ns | 6, 6 µs |
+| `NumberLine<4>` | 255 | 10 KB | 0.1 ms | 16, 56 ns | 240, 300 ns | 100, 100 µs |
+| `NumberLine<64>` | 4,095 | 2.6 MB | 12 ms | 120, 470 ns | 1.0, 1.5 µs | 31, 28 ms |
 
 Narrowing a small equation in two names took 0.5 ms with 255 cells, and 60 ms with 4,095. On the largest line, the tables took 2.7 GB and 13 s, and the same equation 51 s, or 0.3 ms with `:quick`.
 
 ## What's proved and what's tested
-These are proved, for calls that return. Those about sets are proved for a few sizes of line, and not for all at once.
-- The sums and products of fractions that the tables are built from never overflow, and they and their comparisons with a point are exact.
-- Adding a run of cells to a bit set changes just those bits. Union, intersection and negation of bit sets are exact.
-- Each call in the Calculate row flags its result exactly when an operand was flagged, or it divides by a set that has zero's cell.
+### Proved
+These hold whatever fractions you choose. meaning.stet and core/scale.stet define the words that their claims use.
+- **The line is divided exactly.** Its points are just 0, 1, -1 and your fractions, with their negatives and reciprocals. Every number is in one point or gap, and every gap holds a number.
+- **No true result is missed** by any call in the Calculate row. That covers the tables' entries, the lookup by symmetry and the reading of runs of bits.
+- **No needless cell is added, so the ends are right.** Each cell of such a call's result holds a true result. For `square`, it holds the product of two numbers from one cell, which is the square of a number between them.
+- **Sets go in and come out right.** `cover` and `number` give just the cells that hold some of their numbers, the ranges from `ranges` hold just the set's numbers, and `contains` agrees with them.
+- **Division by zero is flagged.** Each call in the Calculate row flags its result exactly when an operand was flagged, or it divides by a set that has zero.
+- **`evaluate` misses nothing.** For any numbers from the names' sets, its result has the formula's value, or is flagged if that divides by zero. It keeps the flag of any name that the value depends on.
+- **`narrow` loses no solution, and adds no value,** with either effort. It only returns none if there's no solution, and it drops no name and no flag.
+- `evaluate` and `narrow` only fail for a name that has no set.
+- Fractions stay in lowest terms, their sums and products never overflow, and `checked_div` is exact whenever it returns a quotient.
 
 The compiler also checks that `add`, `multiply` and `divide` don't allocate, as the benchmark builds them.
 
-The main promises are only tested:
-- **No true result is missed, no needless cell is added, and the ends are right.** The four operations are compared with a plain model that has no tables, on every two cells of three lines, and on generated lines and sets. Exact results for sample numbers are checked too.
-- **Narrowing loses no solution, and adds no value.** For one operation, it's compared with the model. For generated pairs of equations, a planted solution has to survive.
-- Completing the points, reading and writing text, and the flags of formulas and equations are tested by examples.
+### Where the proofs stop
+- Claims about sets are proved for `NumberLine<n>` where **n is 1, 2, 3, 4, 8, 16, 64 or 2,048**, which is the size of the largest line. To prove them for another size, add it to proved.stet.
+- "Number" means a rational number, of any size. The proofs don't speak of an irrational value, such as a solution of x^2 = 2.
+- They're about calls that return. That a call doesn't panic, and that narrowing ends, is only tested.
+- They start from a formula's steps and a range's ends, after the text has been read.
+- That `multiply`, `divide` and `reciprocal` add no needless cell supposes that their operands have no cell beyond the ends of the line. The calls that make sets or calculate with them are proved to keep to that, but `read` and `evaluate` aren't.
+- They assume the claims of Stet's std and big packages.
 
-That a set belongs to the line is checked whenever it's used, by a 64-bit fingerprint of the line's points.
+### Only tested
+- **Reading and writing text.** Generated formulas are compared with their exact values, generated powers with their exponents, and generated sets and fractions have to read back. There are examples too.
+- **That narrowing removes anything.** For one operation, it has to leave just what a plain model does. Several equations, and that one flagged name flags the others, are tested by examples.
+- **Irrational solutions.** The square roots of every cell of one line are compared with the model.
+- That `ranges` lists the ranges in order, and joins those that touch.
+- That a formula isn't widened or flagged more than its steps need, that only lines which are too large are refused, and that `checked_div` only refuses what doesn't fit.
+
+The tests also check the proved rules another way. The four operations are compared with a model that has no tables, on every two cells of three lines, on generated lines and sets, and along lines of 1,023 and 4,095 cells. Planted solutions have to survive narrowing. test/largest_line.stet calculates on a line of 16,383 fractions, which takes about 3 GB.
+
+### Checked at run time
+That a set belongs to the line is checked whenever it's used, by a 64-bit fingerprint of the line's points. A test gives another line's set to each call.
