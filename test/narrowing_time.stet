@@ -1,6 +1,7 @@
 // Narrows on a line of 4,095 cells, within limits on CPU time. Each is about ten times what the
 // work takes, or more.
 
+import random
 import sorn { Equation, Fraction, NumberLine, Range, Uncertain }
 import tasks
 
@@ -44,8 +45,43 @@ fn sum_of_whole_numbers(line: Line) {
   if narrow_within(10s, line, "x + y = z", values) != values { panic("a whole number was lost") }
 }
 
+// Returns a set of each kind: one range, and then only points or only gaps, evenly spaced or not.
+fn kinds_of_set(line: Line) -> List<Uncertain<64>> {
+  wholes = whole_numbers(line)
+  gaps = List.filled_by(
+    2 * highest,
+    i => Range(:open(Fraction(i - highest)), :open(Fraction(i - highest + 1))),
+  )
+  [line.everything(), wholes, line.union(wholes, line.reciprocal(wholes)), line.cover(gaps)]
+}
+
+fn random_term(edit rng: random.Rng, name: Str) -> Text {
+  match rng.below(4) {
+    0 => "{name}^2"
+    1 => "({2 + rng.below(4)} * {name})"
+    else => name
+  }
+}
+
+// Once one of three names is down to a cell, the others can be read in one pass each. So however
+// scattered they are, no trial should combine every range of one with every range of another.
+fn any_three_names(line: Line) {
+  sets = kinds_of_set(line)
+  var rng = random.new(1)
+  for operator in ["+", "-", "*", "/"] {
+    for _ in 0..3 {
+      (x, y, z) =
+        (random_term(edit rng, "x"), random_term(edit rng, "y"), random_term(edit rng, "z"))
+      var values = Values()
+      for name in ["x", "y", "z"] { values[name] = sets[rng.below(sets.size)] }
+      _ = narrow_within(30s, line, "{x} {operator} {y} = {z}", values)
+    }
+  }
+}
+
 fn main() {
   line = NumberLine<64>(List.filled_by(highest - 1, i => Fraction(i + 2)))
+  any_three_names(line)
   sum_of_whole_numbers(line)
   parallel_lines(line)
 }

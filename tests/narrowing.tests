@@ -1,3 +1,5 @@
+import arrays
+import random
 import sorn { Effort, Equation, Formula, NumberLine, Uncertain }
 import ./fixture { Fixture, Shape, fraction, one_word, three_words }
 import ./model { Operator, Piece, Ratio, ratio, symbol }
@@ -89,6 +91,25 @@ test "one operation keeps just the pieces that are in a solution" (
 ) {
   fixture = one_word()
   inputs = [fixture.pick(shapes[0]), fixture.pick(shapes[1]), fixture.pick(shapes[2])]
+  expect_just_the_solutions(fixture, operator, inputs)
+}
+
+// Takes each piece of a stretch of the line by chance, or else just its points or just its gaps.
+fn scattered(edit rng: random.Rng, pieces: [Piece]) -> List<Piece> {
+  (first, size, style) = (rng.below(pieces.size / 2), 1 + rng.below(pieces.size), rng.below(4))
+  var chosen = List<Piece>()
+  for piece in pieces[first..].first_items(size) {
+    is_chosen = if style < 2 { rng.below(2 + style) == 0 } else { piece.is_point() == (style == 2) }
+    if is_chosen { chosen.push(piece) }
+  }
+
+  chosen
+}
+
+test "scattered sets keep just the pieces that are in a solution" (operator: Operator, seed: u64) {
+  fixture = three_words()
+  var rng = random.new(seed)
+  inputs = arrays.map([0, 1, 2], _ => scattered(edit rng, fixture.pieces))
   expect_just_the_solutions(fixture, operator, inputs)
 }
 
