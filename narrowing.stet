@@ -303,38 +303,37 @@ fn NumberLine.revise<n>(
   match steps[at] {
     :constant(_) | :named(_) => {}
     :negate(x) => {
-      restrict(edit sets, at, @negate(sets[x]), edit shrunk)
-      restrict(edit sets, x, @negate(sets[at]), edit shrunk)
+      restrict(edit sets, at, @negate(sets[x]).cells, edit shrunk)
+      restrict(edit sets, x, @negate(sets[at]).cells, edit shrunk)
     }
     :square(x) => {
-      restrict(edit sets, at, @square(sets[x]), edit shrunk)
-      restrict(edit sets, x, @square_roots(sets[at]), edit shrunk)
+      restrict(edit sets, at, @square(sets[x]).cells, edit shrunk)
+      restrict(edit sets, x, @square_roots(sets[at]).cells, edit shrunk)
     }
     :binary(operator, a, b) => {
-      restrict(edit sets, at, @apply(operator, sets[a], sets[b]), edit shrunk)
+      proof results_are_given(@points, operator)
+      results = @solve_within(sets[at].cells, :result, operator, sets[a].cells, sets[b].cells)
+      restrict(edit sets, at, results, edit shrunk)
       prove @keeps_solutions(steps, old sets, sets)
-      restrict(edit sets, a, @left_operands(operator, sets[b], sets[at]), edit shrunk)
+      lefts = @solve_within(sets[a].cells, :left, operator, sets[b].cells, sets[at].cells)
+      restrict(edit sets, a, lefts, edit shrunk)
       prove @keeps_solutions(steps, old sets, sets)
-      restrict(edit sets, b, @right_operands(operator, sets[a], sets[at]), edit shrunk)
+      rights = @solve_within(sets[b].cells, :right, operator, sets[a].cells, sets[at].cells)
+      restrict(edit sets, b, rights, edit shrunk)
     }
   }
 }
 
-fn restrict<n>(
-  edit sets: [Uncertain<n>],
-  at: Size,
-  allowed: Uncertain<n>,
-  edit shrunk: List<Size>,
-) {
+fn restrict<n>(edit sets: [Uncertain<n>], at: Size, allowed: Cells<n>, edit shrunk: List<Size>) {
   claim sets.size == (old sets).size and at < sets.size
   claim every other in 0..sets.size {
     every cell: Int {
       sets[other].cells.holds(cell)
-        == ((old sets)[other].cells.holds(cell) and (other != at or allowed.cells.holds(cell)))
+        == ((old sets)[other].cells.holds(cell) and (other != at or allowed.holds(cell)))
     }
   }
 
-  cells = sets[at].cells.intersection(allowed.cells)
+  cells = sets[at].cells.intersection(allowed)
   if cells != sets[at].cells {
     sets[at].cells = cells
     shrunk.push(at)

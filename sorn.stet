@@ -2,7 +2,7 @@
 
 pub module
 
-part arithmetic, formulas, narrowing, meaning, proofs/arithmetic, proofs/narrowing
+part arithmetic, formulas, narrowing, solving, meaning, proofs/arithmetic, proofs/narrowing
 
 import scan
 import ./core/cells { Cells, Run, highest_cell, zero }

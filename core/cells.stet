@@ -18,6 +18,11 @@ pub inline fn Run.negated(self) -> Run { Run { first: -@last, last: -@first } }
 
 pub inline fn Run.shifted(self, by: Int) -> Run { Run { first: @first + by, last: @last + by } }
 
+pub fn Run.halves(self) -> (Run, Run) {
+  middle = (@first + @last) >> 1
+  (Run { first: @first, last: middle }, Run { first: middle + 1, last: @last })
+}
+
 // Cell 0 is in the middle of the words. The top bit is never used, so that the cells are symmetric
 // and a clear bit follows every run.
 pub type Cells<n> { words: [u64; n] }
@@ -63,6 +68,20 @@ pub fn Cells.is_empty<n>(self) -> Bool {
   }
 
   @words.all(word => word == 0)
+}
+
+// Returns the run from the lowest cell to the highest, in a set that isn't empty.
+pub fn Cells.span<n>(self) -> Run {
+  claim every cell: Int {
+    if @holds(cell) { result.has(cell) }
+  }
+
+  low = @words.find_where(word => word != 0) else panic("an empty set has no span")
+  high = @words.find_last_where(word => word != 0) else panic("an empty set has no span")
+  Run {
+    first: 64 * low + @words[low].trailing_zeros() - highest_cell(n),
+    last: 64 * high + 63 - @words[high].leading_zeros() - highest_cell(n),
+  }
 }
 
 pub inline fn Cells.has<n>(self, cell: Int) -> Bool {

@@ -41,3 +41,11 @@ test "runs hold just the set's cells, and never touch" (cells: List<Cell>) {
   expected.dedup()
   expect seen == expected
 }
+
+test "the span and the count agree with the runs" (cells: List<Cell>) {
+  set = set_of(cells)
+  expect set.run_count() == set.runs().count()
+  if not cells.is_empty() {
+    expect set.span().first == cells.min() and set.span().last == cells.max()
+  }
+}

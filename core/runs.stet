@@ -9,6 +9,16 @@ pub inline fn Cells.runs<n>(self) -> Runs {
   Runs { edges: Edges { words: @words, unread: 0, pending: 0, carry: 0, next_bit: proof_only(0) } }
 }
 
+pub fn Cells.run_count<n>(self) -> Int {
+  var edges = 0, carry: u64 = 0
+  for word in @words {
+    edges += edges_of(word, carry).count_ones()
+    carry = word >> 63
+  }
+
+  edges / 2
+}
+
 // A run starts at one edge, and ends just before the next.
 pub type Runs { edges: Edges }
   claim not has_bit_at(@edges.words, @edges.next_bit - 1)

@@ -2,6 +2,16 @@
 
 part of sorn
 
+proof fn results_are_given(line: Points, operator: Operator) {
+  claim every x: Rational {
+    every y: Rational {
+      if operator.of(x, y) is some(z) {
+        gives(line, line.cell(x), operator, line.cell(y), line.cell(z))
+      }
+    }
+  }
+}
+
 proof fn sums_are_undone(line: Points, x: Rational, y: Rational) {
   spec (sum, difference) = (x.plus(y), x.plus(y.negated()))
 
