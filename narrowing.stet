@@ -233,13 +233,18 @@ fn NumberLine.try_each_cell<n>(self, system: System, edit sets: [Uncertain<n>]) 
     for _, at in system.named {
       invariant only_shrank(old sets, sets) and @keeps_solutions(system.steps, old sets, sets)
 
+      var ruled_out = Cells<n>.empty()
       for cell in -@points.last_cell()..@points.last_cell() + 1 {
-        invariant only_shrank(old sets, sets) and @keeps_solutions(system.steps, old sets, sets)
+        invariant every numbers: Numbers {
+          if @has_values(sets, system.steps, numbers)
+              and true_value(system.steps, at, numbers) is some(x) {
+            not ruled_out.holds(@points.cell(x))
+          }
+        }
 
         if not sets[at].cells.has(cell) { continue }
-        alone = Cells<n>.of(Run.single(cell))
         trial.copy_from(sets)
-        trial[at].cells = alone
+        trial[at].cells = Cells<n>.of(Run.single(cell))
         prove every numbers: Numbers {
           if @has_values(sets, system.steps, numbers)
               and true_value(system.steps, at, numbers) is some(x)
@@ -248,14 +253,19 @@ fn NumberLine.try_each_cell<n>(self, system: System, edit sets: [Uncertain<n>]) 
           }
         }
 
-        if @propagate(system, edit trial, system.affected[at]) { continue }
-
-        spec before = sets
-        sets[at].cells = sets[at].cells.without(alone)
-        prove @keeps_solutions(system.steps, before, sets)
-        if not @propagate(system, edit sets, system.affected[at]) { return false }
-        has_shrunk = true
+        if not @propagate(system, edit trial, system.affected[at]) {
+          ruled_out.add(Run.single(cell))
+        }
       }
+
+      if ruled_out.is_empty() { continue }
+
+      // They go together, since one hole that passes around the equations can leave hundreds.
+      spec before = sets
+      sets[at].cells = sets[at].cells.without(ruled_out)
+      prove @keeps_solutions(system.steps, before, sets)
+      if not @propagate(system, edit sets, system.affected[at]) { return false }
+      has_shrunk = true
     }
 
     if not has_shrunk { return true }
