@@ -79,8 +79,16 @@ fn any_three_names(line: Line) {
   }
 }
 
+fn many_equations(line: Line) {
+  numbers = List.filled_by(5_000, i => i)
+  values = all_of(numbers.map(i => "x{i} y{i}").join(" "), line.read("[1, 5]"))
+  equations = numbers.map(i => "x{i} + y{i} = 6").join("; ")
+  if narrow_within(5s, line, equations, values) != values { panic("a solution was lost") }
+}
+
 fn main() {
   line = NumberLine<64>(List.filled_by(highest - 1, i => Fraction(i + 2)))
+  many_equations(line)
   any_three_names(line)
   sum_of_whole_numbers(line)
   parallel_lines(line)
