@@ -63,18 +63,25 @@ fn random_term(edit rng: random.Rng, name: Str) -> Text {
   }
 }
 
+const operators = ["+", "-", "*", "/"]
+
+fn random_equation(edit rng: random.Rng, operator: Str, names: [Text]) -> Text {
+  terms = names.map(name => random_term(edit rng, name))
+  "{terms[0]} {operator} {terms[1]} = {terms[2]}"
+}
+
 // Once one of three names is down to a cell, the others can be read in one pass each. So however
 // scattered they are, no trial should combine every range of one with every range of another.
 fn any_three_names(line: Line) {
+  names: List<Text> = ["x", "y", "z"]
   sets = kinds_of_set(line)
   var rng = random.new(1)
-  for operator in ["+", "-", "*", "/"] {
+  for operator in operators {
     for _ in 0..3 {
-      (x, y, z) =
-        (random_term(edit rng, "x"), random_term(edit rng, "y"), random_term(edit rng, "z"))
+      equation = random_equation(edit rng, operator, names)
       var values = Values()
-      for name in ["x", "y", "z"] { values[name] = sets[rng.below(sets.size)] }
-      _ = narrow_within(30s, line, "{x} {operator} {y} = {z}", values)
+      for name in names { values[name] = sets[rng.below(sets.size)] }
+      _ = narrow_within(30s, line, equation, values)
     }
   }
 }
@@ -86,8 +93,36 @@ fn many_equations(line: Line) {
   if narrow_within(5s, line, equations, values) != values { panic("a solution was lost") }
 }
 
+// Equations that share no name give the same answers together as apart, in about the same time.
+fn any_unrelated_equations(line: Line) {
+  var rng = random.new(2), equations = List<Text>(), values = Values(), expected = Values()
+  var time_apart = 0s
+  while equations.size < 4_000 {
+    names = ["x", "y", "z"].map(letter => "{letter}{equations.size}")
+    equation = random_equation(edit rng, operators[rng.below(4)], names)
+    var own = Values()
+    for name in names {
+      own[name] = line.read("[{1 + rng.below(4)}, {4 + rng.below(6)}]")
+    }
+
+    start = Clock.monotonic()
+    answer = line.narrow([Equation.parse(equation)], own) else continue
+    time_apart += Clock.monotonic() - start
+    equations.push(equation)
+    for name in names {
+      values[name] = own[name]
+      expected[name] = answer[name]
+    }
+  }
+
+  if narrow_within(10 * time_apart, line, equations.join("; "), values) != expected {
+    panic("unrelated equations changed each other's answers")
+  }
+}
+
 fn main() {
   line = NumberLine<64>(List.filled_by(highest - 1, i => Fraction(i + 2)))
+  any_unrelated_equations(line)
   many_equations(line)
   any_three_names(line)
   sum_of_whole_numbers(line)
