@@ -128,6 +128,11 @@ spec fn only_shrank<n>(before: [Uncertain<n>], after: [Uncertain<n>]) -> Bool {
   after.size == before.size and every at in 0..after.size { is_subset(after[at], before[at]) }
 }
 
+spec fn only_differ_at<n>(changed: [Size], before: [Uncertain<n>], after: [Uncertain<n>]) -> Bool {
+  after.size == before.size
+    and every at in 0..after.size { after[at] == before[at] or changed.has(at) }
+}
+
 spec fn is_subset<n>(a: Uncertain<n>, b: Uncertain<n>) -> Bool {
   every cell: Int {
     if a.cells.holds(cell) { b.cells.holds(cell) }

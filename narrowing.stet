@@ -45,7 +45,9 @@ pub fn NumberLine.narrow<n>(
   var sets = @starting_sets(system, values)
   spec start = sets
   may_divide_by_zero = sets.any(x => x.may_divide_by_zero)
-  if not @propagate(system, edit sets, List.filled_by(sets.size, at => at)) { return none }
+  var agenda = Agenda(sets.size)
+  every_step: List<Size> = List.filled_by(sets.size, at => at)
+  if not @propagate(system, edit sets, every_step, edit agenda) { return none }
   if effort == :thorough and not @try_each_cell(system, edit sets) { return none }
 
   prove only_shrank(start, sets) and @keeps_solutions(system.steps, start, sets)
@@ -225,16 +227,20 @@ fn NumberLine.try_each_cell<n>(self, system: System, edit sets: [Uncertain<n>]) 
   claim only_shrank(old sets, sets) and @keeps_solutions(system.steps, old sets, sets)
   claim result or every numbers: Numbers { not @has_values(old sets, system.steps, numbers) }
 
-  var trial = copy sets
+  // Between trials, `trial` is the same as `sets`.
+  var trial = copy sets, agenda = Agenda(sets.size)
   loop {
+    invariant trial == sets
     invariant only_shrank(old sets, sets) and @keeps_solutions(system.steps, old sets, sets)
 
     var has_shrunk = false
     for _, at in system.named {
+      invariant trial == sets
       invariant only_shrank(old sets, sets) and @keeps_solutions(system.steps, old sets, sets)
 
       var ruled_out = Cells<n>.empty()
       for cell in -@points.last_cell()..@points.last_cell() + 1 {
+        invariant trial == sets
         invariant every numbers: Numbers {
           if @has_values(sets, system.steps, numbers)
               and true_value(system.steps, at, numbers) is some(x) {
@@ -243,7 +249,6 @@ fn NumberLine.try_each_cell<n>(self, system: System, edit sets: [Uncertain<n>]) 
         }
 
         if not sets[at].cells.has(cell) { continue }
-        trial.copy_from(sets)
         trial[at].cells = Cells<n>.of(Run.single(cell))
         prove every numbers: Numbers {
           if @has_values(sets, system.steps, numbers)
@@ -253,9 +258,11 @@ fn NumberLine.try_each_cell<n>(self, system: System, edit sets: [Uncertain<n>]) 
           }
         }
 
-        if not @propagate(system, edit trial, system.affected[at]) {
+        if not @propagate(system, edit trial, system.affected[at], edit agenda) {
           ruled_out.add(Run.single(cell))
         }
+
+        catch_up(edit trial, sets, at, agenda.shrunk)
       }
 
       if ruled_out.is_empty() { continue }
@@ -264,7 +271,8 @@ fn NumberLine.try_each_cell<n>(self, system: System, edit sets: [Uncertain<n>]) 
       spec before = sets
       sets[at].cells = sets[at].cells.without(ruled_out)
       prove @keeps_solutions(system.steps, before, sets)
-      if not @propagate(system, edit sets, system.affected[at]) { return false }
+      if not @propagate(system, edit sets, system.affected[at], edit agenda) { return false }
+      catch_up(edit trial, sets, at, agenda.shrunk)
       has_shrunk = true
     }
 
@@ -272,29 +280,70 @@ fn NumberLine.try_each_cell<n>(self, system: System, edit sets: [Uncertain<n>]) 
   }
 }
 
+// Copies only the sets that may differ, so that a trial's cost doesn't grow with the equations that
+// it never reached.
+fn catch_up<n>(edit trial: [Uncertain<n>], sets: [Uncertain<n>], tried: Size, shrunk: [Size]) {
+  claim trial.size == (old trial).size
+  claim every at in 0..trial.size {
+    trial[at] == if at == tried or shrunk.has(at) { sets[at] } else { (old trial)[at] }
+  }
+
+  trial[tried] = sets[tried]
+  for at in shrunk { trial[at] = sets[at] }
+}
+
+// The steps that are waiting to be revised, each at most once, and those whose sets have shrunk.
+// All the trials share one, since making it takes time for every step of every equation.
+type Agenda { waiting: Deque<Size>, is_waiting: List<Bool>, shrunk: List<Size> }
+
+fn Agenda.new(step_count: Size) -> Agenda {
+  Agenda { waiting: Deque(), is_waiting: List.filled(step_count, false), shrunk: [] }
+}
+
+fn Agenda.add(edit self, steps: [Size]) {
+  for at in steps {
+    if not replace(edit @is_waiting[at], true) { @waiting.push_back(at) }
+  }
+}
+
+fn Agenda.next(edit self) -> Size? {
+  at = try @waiting.pop_front()
+  @is_waiting[at] = false
+  at
+}
+
+fn Agenda.clear(edit self) {
+  for at in @waiting { @is_waiting[at] = false }
+  @waiting.clear()
+  @shrunk.clear()
+}
+
 // Revises the steps in `start`, and then each one that's affected, until no set shrinks. Returns
-// false if one becomes empty.
-fn NumberLine.propagate<n>(self, system: System, edit sets: [Uncertain<n>], start: [Size]) -> Bool {
+// false if one becomes empty. Either way, the agenda then lists the sets that this call shrank.
+fn NumberLine.propagate<n>(
+  self,
+  system: System,
+  edit sets: [Uncertain<n>],
+  start: [Size],
+  edit agenda: Agenda,
+) -> Bool {
   claim only_shrank(old sets, sets) and @keeps_solutions(system.steps, old sets, sets)
   claim result or every numbers: Numbers { not @has_values(old sets, system.steps, numbers) }
+  claim only_differ_at(agenda.shrunk, old sets, sets)
 
-  var waiting = Deque<Size>(), is_waiting = List.filled(sets.size, false), shrunk = List<Size>()
-  var arriving = copy start
+  agenda.clear()
+  agenda.add(start)
   loop {
     invariant only_shrank(old sets, sets) and @keeps_solutions(system.steps, old sets, sets)
+    invariant only_differ_at(agenda.shrunk, old sets, sets)
 
-    for at in arriving {
-      if not replace(edit is_waiting[at], true) { waiting.push_back(at) }
-    }
-
-    at = waiting.pop_front() else return true
-    is_waiting[at] = false
-    shrunk.clear()
-    @revise(system.steps, at, edit sets, edit shrunk)
-    arriving.clear()
-    for changed in shrunk {
+    at = agenda.next() else return true
+    seen = agenda.shrunk.size
+    @revise(system.steps, at, edit sets, edit agenda.shrunk)
+    for index in seen..agenda.shrunk.size {
+      changed = agenda.shrunk[index]
       if sets[changed].is_empty() { return false }
-      arriving.extend(system.affected[changed])
+      agenda.add(system.affected[changed])
     }
   }
 }
@@ -309,6 +358,8 @@ fn NumberLine.revise<n>(
   edit shrunk: List<Size>,
 ) {
   claim only_shrank(old sets, sets) and @keeps_solutions(steps, old sets, sets)
+  claim only_differ_at(shrunk, old sets, sets)
+    and every earlier in old shrunk { shrunk.has(earlier) }
 
   match steps[at] {
     :constant(_) | :named(_) => {}
@@ -336,6 +387,8 @@ fn NumberLine.revise<n>(
 
 fn restrict<n>(edit sets: [Uncertain<n>], at: Size, allowed: Cells<n>, edit shrunk: List<Size>) {
   claim sets.size == (old sets).size and at < sets.size
+  claim only_differ_at(shrunk, old sets, sets)
+    and every earlier in old shrunk { shrunk.has(earlier) }
   claim every other in 0..sets.size {
     every cell: Int {
       sets[other].cells.holds(cell)
