@@ -197,3 +197,41 @@ test "a planted solution is never lost, and nothing is added" (
 
   expect line.narrow(equations, answer, effort) == answer
 }
+
+// Drops each piece that `:quick` refutes when it's a name's only one, until there's none to drop.
+fn tried_piece_by_piece(
+  fixture: Fixture<1>,
+  equations: [Equation],
+  take values: Map<Text, Uncertain<1>>,
+) -> Map<Text, Uncertain<1>>? {
+  line = fixture.line
+  var left = values
+  loop {
+    before = left
+    for name in Name.all {
+      left[name.name] = fixture.set(fixture.pieces.filter(piece => {
+        var trial = copy before
+        trial[name.name] = line.intersection(before[name.name], fixture.set([piece]))
+        line.narrow(equations, trial, :quick) is not none
+      }))
+    }
+
+    if left.any((_, set) => set.is_empty()) { return none }
+    if left == before { return left }
+  }
+}
+
+test "thorough narrowing leaves just the pieces that quick narrowing can't refute alone" (
+  sides: [Moves; 3],
+  seed: u64,
+) {
+  fixture = one_word()
+  var rng = random.new(seed), values = Map<Text, Uncertain<1>>()
+  for name in Name.all {
+    values[name.name] = fixture.set(scattered(edit rng, fixture.pieces))
+  }
+
+  texts = sides.map(moves => plant(moves, [ratio(2), ratio(3), ratio(5)]).text)
+  equations = [Equation.parse("{texts[0]} = y"), Equation.parse("{texts[1]} = z - {texts[2]}")]
+  expect fixture.line.narrow(equations, values) == tried_piece_by_piece(fixture, equations, values)
+}
