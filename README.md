@@ -76,7 +76,6 @@ The compiler also checks that `add`, `multiply` and `divide` don't allocate, as 
 - "Number" means a rational number, of any size. The proofs don't speak of an irrational value, such as a solution of x^2 = 2.
 - They're about calls that return. That a call doesn't panic, and that narrowing ends, is only tested.
 - They start from a formula's steps and a range's ends, after the text has been read.
-- That `multiply`, `divide` and `reciprocal` add no needless cell supposes that their operands have no cell beyond the ends of the line. The calls that make sets or calculate with them are proved to keep to that, but `read` and `evaluate` aren't.
 - They assume the claims of Stet's std and big packages.
 
 ### Only tested

@@ -24,6 +24,7 @@ pub fn NumberLine.evaluate<n>(
   values: Map<Text, Uncertain<n>>,
 ) -> Uncertain<n> fails UnknownName {
   spec steps = formula.steps
+  spec all_fit = every _, set in values { @fits(set) }
 
   claim if succeeds {
     every numbers: Numbers {
@@ -34,11 +35,16 @@ pub fn NumberLine.evaluate<n>(
   }
 
   claim if succeeds and uses_flagged(steps, steps.size - 1, values) { result.may_divide_by_zero }
+  claim if succeeds and all_fit { @fits(result) }
   claim fails == any step in steps { step is :named(name) and not values.has(name) }
 
   var results = List<Uncertain<n>>()
   for done, step in formula.steps {
     invariant results.size == done
+    invariant if all_fit {
+      every set in results { @fits(set) }
+    }
+
     invariant every earlier in steps[..done] {
       if earlier is :named(name) { values.has(name) }
     }
@@ -75,6 +81,7 @@ fn NumberLine.value_of<n>(self, name: Str, values: Map<Text, Uncertain<n>>) -> U
 
 fn NumberLine.apply<n>(self, operator: Operator, a: Uncertain<n>, b: Uncertain<n>) -> Uncertain<n> {
   claim @has_all_results(result, a, operator, b)
+  claim if @fits(a) and @fits(b) { @fits(result) }
   claim result.may_divide_by_zero
     == (a.may_divide_by_zero or b.may_divide_by_zero or (operator == :divide and b.has_zero()))
 

@@ -163,6 +163,8 @@ pub fn NumberLine.text<n>(self, x: Uncertain<n>) -> Text {
 
 // Reads what `text` writes, with ranges in any order, and widens them as `cover` does.
 pub fn NumberLine.read<n>(self, text: Str) -> Uncertain<n> fails InvalidRange | InvalidFraction {
+  claim if succeeds { @fits(result) }
+
   var ranges = List<Range>(), may_divide_by_zero = false
   for item in text.split_text("or") {
     match item.trim() {
