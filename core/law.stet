@@ -86,5 +86,6 @@ pub proof fn compares_with_rest(law: Law, y: Rational, z: Rational, x: Rational)
   require law.covers(x)
   claim order(y, law.rest(z, x)) == order(law.of(y, x), z)
 
+  // Combining both sides with x keeps their order, and turns the rest back into z.
   inverse_cancels(law, x, z)
 }

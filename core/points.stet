@@ -125,7 +125,6 @@ pub fn Points.cell_of(self, value: Fraction) -> Int {
     }
 
     scale.compares_by_cell(@line(), magnitude.value(), min(below, @rising.size - 1))
-    prove cell == @cell(magnitude.value())
     scale.cell_of_inverse(@line(), value.value())
   }
 

@@ -227,6 +227,8 @@ proof fn quotients_are_products(line: Points) {
       }
     } by {
       points.cell_of_reciprocal(line, y)
+
+      // Multiplying by y is dividing by its reciprocal.
       result_is_given(line, x, :divide, y.reciprocal())
     }
   }

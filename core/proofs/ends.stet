@@ -58,6 +58,7 @@ proof fn inverses_are_mirrored(line: Scale, x: Rational, y: Rational) {
   claim line.cell(p) == -line.cell(x) and line.cell(q) == -line.cell(y)
   claim line.cell(line.law.of(p, q)) == -line.cell(line.law.of(x, y))
 
+  // Inverting a number negates its cell.
   scale.cell_of_inverse(line, y)
   scale.cell_of_inverse(line, line.law.of(x, y))
 }

@@ -12,6 +12,7 @@ proof fn row_rises(line: Scale, row: Int, column: Int) {
   value = line.law.of(a, line.point(column))
   scale.point_is_mirrored(line, row)
   if column == -row {
+    // A row starts with a point and its inverse, which give the identity.
     law.inverse_cancels(line.law, a, a)
     scale.compares_by_cell(line, value, 0)
   } else {
@@ -50,6 +51,8 @@ proof fn results_are_symmetric(line: Scale, i: Int, j: Int) {
 
   scale.point_is_mirrored(line, i)
   scale.point_is_mirrored(line, j)
+
+  // Swapping the operands changes nothing.
   law.commutes(line.law, line.point(i), line.point(j))
   law.commutes(line.law, line.point(-i), line.point(-j))
   scale.cell_of_inverse(line, line.law.of(line.point(i), line.point(j)))

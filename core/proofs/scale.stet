@@ -57,6 +57,8 @@ pub proof fn cells_rise(scale: Scale, x: Rational, y: Rational) {
   between = (min(scale.cell(x), scale.cell(y)) + 1) >> 1
   if scale.has_point(between) {
     compares_by_cell(scale, x, between)
+
+    // A point between the two cells puts x and y in order.
     rational.order_chains(x, scale.point(between), y)
   }
 }
