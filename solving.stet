@@ -105,5 +105,8 @@ fn NumberLine.solve_within<n>(
   wanted.without(missing)
 }
 
-// True if combining every two runs of these sets is about as quick as splitting them would be.
-fn is_small<n>(a: Cells<n>, b: Cells<n>) -> Bool { a.run_count() * b.run_count() <= 256 }
+// True if combining every two runs of these sets is about as quick as splitting them would be,
+// which takes several passes over their n words.
+fn is_small<n>(a: Cells<n>, b: Cells<n>) -> Bool {
+  a.run_count() * b.run_count() <= max(256, 4 * n)
+}
