@@ -7,19 +7,30 @@
   reciprocals are mirrored around them.
 - **Should narrowing flag a division in its equations?** Here it doesn't. Values that divide by zero
   aren't a solution, so they're removed. Only flags that the inputs already had come back.
+- **Should "no solution" keep a flag?** Here it doesn't, since `narrow` then returns just none. With
+  x as "1 or division by zero", `x = 2` gives none, and the caller has to look at x for the flag.
+- **Should an odd power be one operation?** Here x^3 is x^2 * x, whose two factors may differ. For x
+  in [-1, 2] it gives [-4, 8], though the true values are [-1, 8], and so 1 / (x^3 + 2) is flagged
+  needlessly. Raising each range as a whole would be tighter, and needs a new operation.
+- **Should narrowing have a limit on its work?** Here it runs until no cell can be ruled out, which
+  can take minutes for scattered sets on a fine line. It could stop early and return wider sets, or
+  `:quick` could be the default.
 
 ## Rules that must always hold
 1. Every possible true result is in the set that comes back.
 2. A single operation adds nothing needless: each point or gap in its result holds a true result.
    So an answer that's never small stays two separate ranges.
 3. An open end is never taken for a closed one, or a closed one for an open one.
-4. A possible division by zero is always flagged, and no later calculation loses the flag.
+4. A possible division by zero is always flagged, and no set that's calculated from its result loses
+   the flag.
 5. Narrowing never removes a number that takes part in a solution, and never adds one.
 6. Every number is in exactly one point or gap, and each point's negative and reciprocal are points.
    Nothing is rounded to make that so.
 
 ## Other rules
 - A range that holds no number, such as [2, 1] or (1, 1), is refused.
+- In a list of fractions every comma separates two, so "1,000" is 1 and 0. A number that's written
+  with more than 5,000 digits is refused.
 - A division by a set that has zero is flagged even if the dividend is empty, and an intersection
   keeps the flag of either operand.
 - If any name in the equations is flagged, narrowing flags all of them. It returns the other names'

@@ -41,7 +41,7 @@ The n in `NumberLine<n>` is how many 64-bit words a set takes. It has room for 8
 | Work out a formula | `line.evaluate(Formula.parse("1 / (x^2 - y)"), values)` |
 | Narrow the inputs of equations | `line.narrow(equations, values)`, which is none if it finds that there's no solution |
 
-One operation returns only the cells that hold a true result. A formula of several steps may return more, since each step is widened, and a name that's used twice counts as two numbers. In the same way, narrowing never removes a solution, but what it leaves needn't be one. It tries each cell of each name by itself, unless you pass `:quick` as a third argument.
+One operation returns only the cells that hold a true result. A formula of several steps may return more, since each step is widened, and a name that's used twice counts as two numbers. So does the x in an odd power, since x^3 is x^2 * x: for x in [-1, 2] it gives [-4, 8]. In the same way, narrowing never removes a solution, but what it leaves needn't be one. It tries each cell of each name by itself, unless you pass `:quick` as a third argument.
 
 A fraction's two parts have to fit in 63 bits, and a line can have up to 16,383 fractions. Anything larger is refused, and never rounded.
 
@@ -54,7 +54,17 @@ There are two tables, for sums and for products. They only have entries for poin
 | `NumberLine<4>` | 255 | 10 KB | 0.1 ms | 16, 56 ns | 240, 300 ns | 100, 100 µs |
 | `NumberLine<64>` | 4,095 | 2.6 MB | 12 ms | 120, 470 ns | 1.0, 1.5 µs | 31, 28 ms |
 
-Narrowing a small equation in two names took 0.5 ms with 255 cells, and 60 ms with 4,095. On the largest line, the tables took 2.7 GB and 13 s, and the same equation 51 s, or 0.3 ms with `:quick`.
+Narrowing tries every cell, so its time depends on the line and on how many ranges the sets come to have. These times are with 4,095 cells:
+
+| Equations | Sets | Time |
+|-|-|-:|
+| `x^2 * y = 2` | Any numbers | 30 ms |
+| 5,000 unrelated ones, such as `x + y = 6` | `[1, 5]` | 0.2 s |
+| `x + y = z` | The whole numbers from -512 to 512 | 0.7 s |
+| `x + y + z = w` | The same | 5 s |
+| `x + y - x = y + z - w` | The same | 41 s |
+
+With four or more scattered names, or names that repeat, the time can grow with the cube of the cells or faster. Use `:quick` or a coarser line for those. On the largest line, the tables took 2.7 GB and 13 s, and the first equation 24 s, or under 1 ms with `:quick`.
 
 ## What's proved and what's tested
 ### Proved
@@ -65,7 +75,7 @@ These hold whatever fractions you choose. meaning.stet and core/scale.stet defin
 - **Sets go in and come out right.** `cover` and `number` give just the cells that hold some of their numbers, the ranges from `ranges` hold just the set's numbers, and `contains` agrees with them.
 - **Division by zero is flagged.** Each call in the Calculate row flags its result exactly when an operand was flagged, or it divides by a set that has zero.
 - **`evaluate` misses nothing.** For any numbers from the names' sets, its result has the formula's value, or is flagged if that divides by zero. It keeps the flag of any name that the value depends on.
-- **`narrow` loses no solution, and adds no value,** with either effort. It only returns none if there's no solution, and it drops no name and no flag.
+- **`narrow` loses no solution, and adds no value,** with either effort. It only returns none if there's no solution. Otherwise every name comes back, and keeps its flag.
 - `evaluate` and `narrow` only fail for a name that has no set.
 - Fractions stay in lowest terms, their sums and products never overflow, and `checked_div` is exact whenever it returns a quotient.
 
@@ -80,7 +90,8 @@ The compiler also checks that `add`, `multiply` and `divide` don't allocate, as 
 
 ### Only tested
 - **Reading and writing text.** Generated formulas are compared with their exact values, generated powers with their exponents, and generated sets and fractions have to read back. There are examples too.
-- **That narrowing removes anything.** For one operation, it has to leave just what a plain model does. Several equations, and that one flagged name flags the others, are tested by examples.
+- **That narrowing removes anything.** For one operation, it has to leave just what a plain model does. That includes sets of dozens of ranges. Trying each cell has to leave just what a plain loop over `:quick` does. That one flagged name flags the others is tested by an example.
+- **How long narrowing takes.** test/narrowing_time.stet limits the time for drawn equations in three scattered names, and for thousands of unrelated equations.
 - **Irrational solutions.** The square roots of every cell of one line are compared with the model.
 - That `ranges` lists the ranges in order, and joins those that touch.
 - That a formula isn't widened or flagged more than its steps need, that only lines which are too large are refused, and that `checked_div` only refuses what doesn't fit.
