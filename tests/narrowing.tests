@@ -1,4 +1,3 @@
-import arrays
 import random
 import sorn { Effort, Equation, Formula, NumberLine, Uncertain }
 import ./fixture { Fixture, Shape, fraction, one_word, three_words }
@@ -108,8 +107,9 @@ fn scattered(edit rng: random.Rng, pieces: [Piece]) -> List<Piece> {
 
 test "scattered sets keep just the pieces that are in a solution" (operator: Operator, seed: u64) {
   fixture = three_words()
+  pieces = fixture.pieces
   var rng = random.new(seed)
-  inputs = arrays.map([0, 1, 2], _ => scattered(edit rng, fixture.pieces))
+  inputs = [scattered(edit rng, pieces), scattered(edit rng, pieces), scattered(edit rng, pieces)]
   expect_just_the_solutions(fixture, operator, inputs)
 }
 
