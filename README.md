@@ -91,7 +91,7 @@ The compiler also checks that `add`, `multiply` and `divide` don't allocate, as 
 ### Only tested
 - **Reading and writing text.** Generated formulas are compared with their exact values, generated powers with their exponents, and generated sets and fractions have to read back. There are examples too.
 - **That narrowing removes anything.** For one operation, it has to leave just what a plain model does. That includes sets of dozens of ranges. Trying each cell has to leave just what a plain loop over `:quick` does. That one flagged name flags the others is tested by an example.
-- **How long narrowing takes.** test/narrowing_time.stet limits the time for drawn equations in three scattered names, and for thousands of unrelated equations.
+- **How long narrowing takes.** test/narrowing_time.sh runs bench/narrowing.stet, which limits the time for drawn equations in three scattered names, and for thousands of unrelated equations.
 - **Irrational solutions.** The square roots of every cell of one line are compared with the model.
 - That `ranges` lists the ranges in order, and joins those that touch.
 - That a formula isn't widened or flagged more than its steps need, that only lines which are too large are refused, and that `checked_div` only refuses what doesn't fit.
