@@ -1,20 +1,11 @@
 # Notes
 
 ## Open questions about the spec
-- **Is infinity a number?** The spec doesn't say. Here it isn't: a set holds only real numbers, and
-  the two outermost gaps have no end. So 1/0 adds no value to a result, and only raises the flag.
-- **Are 1 and -1 always exact?** Here they are, like 0, even if the caller doesn't choose them. The
-  reciprocals are mirrored around them.
-- **Should narrowing flag a division in its equations?** Here it doesn't. Values that divide by zero
-  aren't a solution, so they're removed. Only flags that the inputs already had come back.
 - **Should "no solution" keep a flag?** Here it doesn't, since `narrow` then returns just none. With
   x as "1 or division by zero", `x = 2` gives none, and the caller has to look at x for the flag.
 - **Should an odd power be one operation?** Here x^3 is x^2 * x, whose two factors may differ. For x
   in [-1, 2] it gives [-4, 8], though the true values are [-1, 8], and so 1 / (x^3 + 2) is flagged
   needlessly. Raising each range as a whole would be tighter, and needs a new operation.
-- **Should narrowing have a limit on its work?** Here it runs until no cell can be ruled out, which
-  can take minutes for scattered sets on a fine line. It could stop early and return wider sets, or
-  `:quick` could be the default.
 
 ## Rules that must always hold
 1. Every possible true result is in the set that comes back.
@@ -28,6 +19,11 @@
    Nothing is rounded to make that so.
 
 ## Other rules
+- Infinity isn't a value. A set holds only real numbers, and the two outermost gaps have no end. So
+  1/0 adds no value to a result, and only raises the flag.
+- 1 and -1 are always points, like 0, even if the caller doesn't choose them.
+- Narrowing removes values that make an equation divide by zero, and raises no flag for them.
+- Narrowing has no limit on its work, and `:thorough` is the default.
 - A range that holds no number, such as [2, 1] or (1, 1), is refused.
 - In a list of fractions every comma separates two, so "1,000" is 1 and 0. A number that's written
   with more than 5,000 digits is refused.
