@@ -3,9 +3,12 @@ import sorn { Effort, Equation, Formula, NumberLine, Uncertain }
 import ./fixture { Fixture, Shape, fraction, one_word, three_words }
 import ./model { Operator, Piece, Ratio, ratio, symbol }
 
-// Equations and inputs are separated by semicolons, and an input is written as "x: [1, 2]".
 fn narrowed(equations: Str, inputs: Str, effort: Effort = :quick) -> Text {
-  line = NumberLine<1>.parse("2, 3, 4, 6, 9")
+  narrowed_on(NumberLine<1>.parse("2, 3, 4, 6, 9"), equations, inputs, effort)
+}
+
+// Equations and inputs are separated by semicolons, and an input is written as "x: [1, 2]".
+fn narrowed_on(line: NumberLine<1>, equations: Str, inputs: Str, effort: Effort) -> Text {
   var values = Map<Text, Uncertain<1>>()
   for input in inputs.split(';') {
     (name, some(set)) = input.cut(':') else panic("an input has a name")
@@ -43,6 +46,32 @@ test "trying each piece rules out what whole sets can't" {
 
   // The gaps beside 2 stay, and so does all that's above 6, where both x^2 and x + 2 can pass 9.
   expect narrowed("x^2 - x = 2", "x: any", :thorough) == "x: -1 or (1, 3) or (6, inf)"
+}
+
+test "no solution keeps the flag of a name in the equations" {
+  line = NumberLine<1>.parse("2, 4, 8")
+  x = each("1 or division by zero", "division by zero")
+  expect narrowed_on(line, "x = y", "x: {x}; y: 2; z: 4", each(Effort.all))
+    == "x: division by zero; y: division by zero; z: 4"
+}
+
+test "no solution is none if no name in the equations is flagged" {
+  line = NumberLine<1>.parse("2, 4, 8")
+  effort = each(Effort.all)
+  expect narrowed_on(line, "x = y", "x: 1; y: 2; z: 4 or division by zero", effort) == "no solution"
+  expect narrowed_on(line, "1/x = 1", "x: 0", effort) == "no solution"
+}
+
+test "the flag is kept when only trying each piece finds that there's no solution" {
+  expect narrowed("x * x = -1", "x: [-9, 9] or division by zero", :thorough)
+    == "x: division by zero"
+}
+
+test "a lens that forms no image is still flagged after narrowing" {
+  line = NumberLine<1>.parse("2")
+  two = line.read("2")
+  x = line.evaluate(Formula.parse("1 / (1/f - 1/o)"), Map.of_pairs([("f", two), ("o", two)]))
+  expect narrowed_on(line, "x = 2", "x: {line.text(x)}", each(Effort.all)) == "x: division by zero"
 }
 
 test "a name with no set is refused" {
