@@ -164,6 +164,10 @@ spec fn uses_name(equations: [Equation], name: Str) -> Bool {
   }
 }
 
+spec fn has_flagged_name<n>(equations: [Equation], sets: Map<Text, Uncertain<n>>) -> Bool {
+  any name, set in sets { uses_name(equations, name) and set.may_divide_by_zero }
+}
+
 spec fn has_value_everywhere(steps: [Step], numbers: Numbers) -> Bool {
   every at in 0..steps.size { true_value(steps, at, numbers) is not none }
 }

@@ -41,6 +41,18 @@ pub fn NumberLine.narrow<n>(
     any name: Text { uses_name(equations, name) and not values.has(name) }
   }
 
+  // A flag is never lost, whether or not there's a solution, and never comes from nowhere.
+  claim if succeeds and has_flagged_name(equations, values) { result is not none }
+  claim if succeeds and result is some(narrowed) {
+    every name, set in narrowed {
+      if uses_name(equations, name) {
+        set.may_divide_by_zero == has_flagged_name(equations, values)
+      } else {
+        values.get(name) == set
+      }
+    }
+  }
+
   system = System(equations)
   var sets = @starting_sets(system, values)
   spec start = sets

@@ -264,3 +264,37 @@ test "thorough narrowing leaves just the pieces that quick narrowing can't refut
   equations = [Equation.parse("{texts[0]} = y"), Equation.parse("{texts[1]} = z - {texts[2]}")]
   expect fixture.line.narrow(equations, values) == tried_piece_by_piece(fixture, equations, values)
 }
+
+test "a flag is passed to every name in the equations, and changes no value" (
+  sides: [Moves; 2],
+  shapes: [Shape; 3],
+  flags: [Bool; 3],
+  effort: Effort,
+) {
+  fixture = one_word()
+  line = fixture.line
+  flag = line.read("division by zero")
+  var plain = Map<Text, Uncertain<1>>(), values = Map<Text, Uncertain<1>>()
+  for i, name in Name.all {
+    plain[name.name] = fixture.set(fixture.pick(shapes[i]))
+    values[name.name] = line.union(plain[name.name], if flags[i] { flag } else { line.nothing() })
+  }
+
+  texts = sides.map(moves => plant(moves, [ratio(2), ratio(3), ratio(5)]).text + " = 2")
+  equations = texts.map(text => Equation.parse(text))
+  used = values.keys().filter(name => texts.any(text => text.contains(name)))
+  is_flagged = used.any(name => values[name].may_divide_by_zero)
+  without_flags = line.narrow(equations, plain, effort)
+
+  var expected = copy values
+  for name in used {
+    set = if without_flags is some(answer) { answer[name] } else { line.nothing() }
+    expected[name] = if is_flagged { line.union(set, flag) } else { set }
+
+    // An empty set is how a caller knows that a flagged answer has no solution.
+    expect set.is_empty() == (without_flags is none)
+  }
+
+  answer = line.narrow(equations, values, effort)
+  expect if without_flags is none and not is_flagged { answer is none } else { answer == expected }
+}
