@@ -1,8 +1,6 @@
 # Notes
 
 ## Open questions about the spec
-- **Should "no solution" keep a flag?** Here it doesn't, since `narrow` then returns just none. With
-  x as "1 or division by zero", `x = 2` gives none, and the caller has to look at x for the flag.
 - **Should an odd power be one operation?** Here x^3 is x^2 * x, whose two factors may differ. For x
   in [-1, 2] it gives [-4, 8], though the true values are [-1, 8], and so 1 / (x^3 + 2) is flagged
   needlessly. Raising each range as a whole would be tighter, and needs a new operation.
@@ -12,8 +10,9 @@
 2. A single operation adds nothing needless: each point or gap in its result holds a true result.
    So an answer that's never small stays two separate ranges.
 3. An open end is never taken for a closed one, or a closed one for an open one.
-4. A possible division by zero is always flagged, and no set that's calculated from its result loses
-   the flag.
+4. A possible division by zero is always flagged, and no later calculation loses the flag. If a name
+   in the equations is flagged, the answer from narrowing is flagged, whether or not there's a
+   solution.
 5. Narrowing never removes a number that takes part in a solution, and never adds one.
 6. Every number is in exactly one point or gap, and each point's negative and reciprocal are points.
    Nothing is rounded to make that so.
@@ -29,8 +28,7 @@
   with more than 5,000 digits is refused.
 - A division by a set that has zero is flagged even if the dividend is empty, and an intersection
   keeps the flag of either operand.
-- If any name in the equations is flagged, narrowing flags all of them. It returns the other names'
-  sets unchanged, even empty ones.
+- Narrowing returns the sets of names that aren't in the equations unchanged, even empty ones.
 - In a formula, -x^2 is -(x^2), a power is a whole number from 1 up, and x^2^3 is refused. A name has
   ASCII letters, digits and underscores, and doesn't begin with a digit.
 - In a formula, one number divided by another is worked out exactly, if it fits. So 2/3 * x uses the

@@ -39,9 +39,17 @@ The n in `NumberLine<n>` is how many 64-bit words a set takes. It has room for 8
 | Read a set | `line.ranges(x)`, `text(x)` or `contains(x, fraction)`, and `x.is_empty()` or `x.has_zero()` |
 | See whether any step may have divided by zero | `x.may_divide_by_zero` |
 | Work out a formula | `line.evaluate(Formula.parse("1 / (x^2 - y)"), values)` |
-| Narrow the inputs of equations | `line.narrow(equations, values)`, which is none if it finds that there's no solution |
+| Narrow the inputs of equations | `line.narrow(equations, values)`, whose answers are listed below |
 
 One operation returns only the cells that hold a true result. A formula of several steps may return more, since each step is widened, and a name that's used twice counts as two numbers. So does the x in an odd power, since x^3 is x^2 * x: for x in [-1, 2] it gives [-4, 8]. In the same way, narrowing never removes a solution, but what it leaves needn't be one. It tries each cell of each name by itself, unless you pass `:quick` as a third argument.
+
+If any name in the equations is flagged, `narrow` flags all of them, even when there's no solution. Other names always come back unchanged. So look at any name that's in the equations, such as x, to tell its answers apart:
+
+| `narrow` returns | That means |
+|-|-|
+| none | There's no solution, and no name in the equations was flagged. |
+| `some(narrowed)`, and `narrowed["x"].is_empty()` | There's no solution, but an earlier step may have divided by zero. Every name in the equations is empty and flagged. |
+| `some(narrowed)`, and x isn't empty | Any solutions are in these sets. `narrowed["x"].may_divide_by_zero` says whether a name in the equations was flagged. |
 
 A fraction's two parts have to fit in 63 bits, and a line can have up to 16,383 fractions. Anything larger is refused, and never rounded.
 
@@ -75,7 +83,8 @@ These hold whatever fractions you choose. meaning.stet and core/scale.stet defin
 - **Sets go in and come out right.** `cover` and `number` give just the cells that hold some of their numbers, the ranges from `ranges` hold just the set's numbers, and `contains` agrees with them.
 - **Division by zero is flagged.** Each call in the Calculate row flags its result exactly when an operand was flagged, or it divides by a set that has zero.
 - **`evaluate` misses nothing.** For any numbers from the names' sets, its result has the formula's value, or is flagged if that divides by zero. It keeps the flag of any name that the value depends on.
-- **`narrow` loses no solution, and adds no value,** with either effort. It only returns none if there's no solution. Otherwise every name comes back, and keeps its flag.
+- **`narrow` loses no solution, and adds no value,** with either effort. It only returns none if there's no solution. Otherwise every name comes back, and those that aren't in the equations are unchanged.
+- **`narrow` loses no flag.** If a name in the equations is flagged, it never returns none, and all of their names come back flagged. If none is, none comes back flagged.
 - `evaluate` and `narrow` only fail for a name that has no set.
 - Fractions stay in lowest terms, their sums and products never overflow, and `checked_div` is exact whenever it returns a quotient.
 
@@ -90,7 +99,8 @@ The compiler also checks that `add`, `multiply` and `divide` don't allocate, as 
 
 ### Only tested
 - **Reading and writing text.** Generated formulas are compared with their exact values, generated powers with their exponents, and generated sets and fractions have to read back. There are examples too.
-- **That narrowing removes anything.** For one operation, it has to leave just what a plain model does. That includes sets of dozens of ranges. Trying each cell has to leave just what a plain loop over `:quick` does. That one flagged name flags the others is tested by an example.
+- **That narrowing removes anything.** For one operation, it has to leave just what a plain model does. That includes sets of dozens of ranges. Trying each cell has to leave just what a plain loop over `:quick` does.
+- **That a flagged answer is empty just when it would otherwise be none.** Generated equations are narrowed with and without their flags, and have to leave the same values.
 - **How long narrowing takes.** test/narrowing_time.sh runs bench/narrowing.stet, which limits the time for drawn equations in three scattered names, and for thousands of unrelated equations.
 - **Irrational solutions.** The square roots of every cell of one line are compared with the model.
 - That `ranges` lists the ranges in order, and joins those that touch.

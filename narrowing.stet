@@ -15,8 +15,11 @@ pub fn Equation.parse(text: Str) -> Equation fails ParseError {
 pub type Effort = quick | thorough
 
 // Returns the values without some points and gaps that can't be part of any solution of all the
-// equations together. Returns none if it finds that there's no solution. What's left isn't always a
-// solution, since the line may be too coarse to tell.
+// equations together. What's left isn't always a solution, since the line may be too coarse to
+// tell.
+//
+// If it finds that there's no solution, it returns none, unless a name in the equations is flagged.
+// Then all of their names come back empty and flagged. They're never empty otherwise.
 //
 // Values that would make an equation divide by zero aren't a solution. Every name in the equations
 // needs a set, even if it's `everything`, and if one of those is flagged then they all will be.
@@ -56,23 +59,34 @@ pub fn NumberLine.narrow<n>(
   system = System(equations)
   var sets = @starting_sets(system, values)
   spec start = sets
-  may_divide_by_zero = sets.any(x => x.may_divide_by_zero)
+  may_divide_by_zero = system.named.any((name, _) => values[name].may_divide_by_zero)
+  prove may_divide_by_zero == has_flagged_name(equations, values)
   var agenda = Agenda(sets.size)
   every_step: List<Size> = List.filled_by(sets.size, at => at)
-  if not @propagate(system, edit sets, every_step, edit agenda) { return none }
-  if effort == :thorough and not @try_each_cell(system, edit sets) { return none }
+  is_possible = @propagate(system, edit sets, every_step, edit agenda)
+    and (effort == :quick or @try_each_cell(system, edit sets))
+  if not is_possible and not may_divide_by_zero { return none }
 
   prove only_shrank(start, sets) and @keeps_solutions(system.steps, start, sets)
   var narrowed = values
   for name, at in system.named {
     invariant are_narrower(narrowed, values)
     invariant every numbers: Numbers {
-      if @has_values(sets, system.steps, numbers) and @allows(values, numbers) {
+      if is_possible and @has_values(sets, system.steps, numbers) and @allows(values, numbers) {
         @allows(narrowed, numbers)
       }
     }
 
-    narrowed[name] = Uncertain { ..sets[at], may_divide_by_zero }
+    invariant every other, set in narrowed {
+      if system.named.has(other) and not _rest.has(other) {
+        set.may_divide_by_zero == may_divide_by_zero
+      } else {
+        values.get(other) == set
+      }
+    }
+
+    cells = if is_possible { sets[at].cells } else { Cells<n>.empty() }
+    narrowed[name] = Uncertain { ..sets[at], cells, may_divide_by_zero }
   }
 
   narrowed
@@ -99,16 +113,24 @@ spec fn System.only_has_names_of(self, equations: [Equation]) -> Bool {
   }
 }
 
+spec fn System.has_names_of(self, steps: [Step]) -> Bool {
+  every step in steps {
+    if step is :named(name) { @named.has(name) }
+  }
+}
+
 fn System.new(equations: [Equation]) -> System {
   claim every numbers: Numbers {
     if is_solution(equations, numbers) { result.is_solved_by(numbers) }
   }
 
   claim result.only_has_names_of(equations)
+  claim every name: Text { result.named.has(name) == uses_name(equations, name) }
 
   var system = System {}
-  for equation in equations {
+  for index, equation in equations {
     invariant system.only_has_names_of(equations)
+    invariant every earlier in equations[..index] { system.has_names_of(earlier.steps) }
     invariant every numbers: Numbers {
       if is_solution(equations, numbers) { system.is_solved_by(numbers) }
     }
@@ -116,6 +138,8 @@ fn System.new(equations: [Equation]) -> System {
     var moved = List<Size>()
     for done, step in equation.steps {
       invariant moved.size == done and every at in moved { at < system.steps.size }
+      invariant every earlier in equations[..index] { system.has_names_of(earlier.steps) }
+      invariant system.has_names_of(equation.steps[..done])
       invariant every numbers: Numbers {
         if is_solution(equations, numbers) {
           system.is_solved_by(numbers) and every at in 0..done {
@@ -176,6 +200,9 @@ fn System.push(edit self, take step: Step, operands: [Size]) -> Size {
 
 fn System.step_named(edit self, name: Str) -> Size {
   claim @extends(old self, result) and @steps[result] is :named(found) and found == name
+  claim every other: Text {
+    @named.has(other) == (other == name or (old @named).has(other))
+  }
 
   if not @named.has(name) { @named[name] = @push(:named(name), []) }
   @named[name]
