@@ -2,6 +2,8 @@
 // of the package's. It works out the exact interval of results for two pieces of the line, and then
 // looks for the pieces that overlap it.
 
+import big { Integer }
+
 // A ratio with nothing below it is an infinity. The tests keep these small enough for an Int.
 pub data Ratio { above: Int, below: Int }
 
@@ -15,7 +17,7 @@ pub fn ratio(above: Int, below: Int = 1) -> Ratio {
 
 pub fn Ratio.is_below(self, other: Ratio) -> Bool {
   if @below == 0 and other.below == 0 { return @above < other.above }
-  @above * other.below < other.above * @below
+  i128(@above) * other.below < i128(other.above) * @below
 }
 
 pub fn Ratio.negated(self) -> Ratio { Ratio { above: -@above, below: @below } }
@@ -122,4 +124,34 @@ pub fn Operator.image(self, a: Piece, b: Piece) -> Piece? {
 pub fn Operator.results(self, line: [Piece], a: [Piece], b: [Piece]) -> List<Piece> {
   images = a.flat_map(x => b.filter_map(y => @image(x, y)))
   line.filter(piece => images.any(image => image.overlaps(piece)))
+}
+
+// A power of a ratio, which may be far too large for an Int.
+data Power { above: Integer, below: Integer }
+
+fn Ratio.raised(self, exponent: Int) -> Power {
+  var above = Integer.from_int(1), below = Integer.from_int(1)
+  for _ in 0..exponent {
+    above = above.mul_int(@above)
+    below = below.mul_int(@below)
+  }
+
+  Power { above, below }
+}
+
+// Returns -1, 0 or 1, as this is below, equal to or above `other`.
+fn Power.compare(self, other: Ratio) -> Int {
+  if @below.is_zero() and other.below == 0 { return (@above.sign() - other.above).sign() }
+  @above.mul_int(other.below).compare(@below.mul_int(other.above))
+}
+
+// Returns the pieces of the line that hold this power of some real number in the piece.
+pub fn Piece.powers(self, line: [Piece], exponent: Int) -> List<Piece> {
+  if exponent % 2 == 0 and @is_negative() { return @negated().powers(line, exponent) }
+  (low, high) = (@low.raised(exponent), @high.raised(exponent))
+  line.filter(piece => if @is_point() and piece.is_point() {
+    low.compare(piece.low) == 0
+  } else {
+    low.compare(piece.high) < 0 and high.compare(piece.low) > 0
+  })
 }

@@ -1,4 +1,6 @@
 import sorn { Effort, Equation, Formula, NumberLine, Uncertain }
+import ./fixture { Fixture, Shape, one_word }
+import ./model { Piece, Ratio, ratio }
 
 fn evaluated(chosen: Str, formula: Str, x: Str) -> Text {
   line = NumberLine<1>.parse(chosen)
@@ -44,4 +46,135 @@ test solved {
   "2, 3, 16, 32", "x^4 = -1" => "no solution"
   "2, 3, 8, 27", "x^3 = -27" => "-3"
   "2, 3, 8, 27", "x^3 = 2"   => "(1, 2)"
+}
+
+fn named<n>(x: Uncertain<n>, y: Uncertain<n>) -> Map<Text, Uncertain<n>> {
+  Map.of_pairs([("x", x), ("y", y)])
+}
+
+fn power<n>(line: NumberLine<n>, x: Uncertain<n>, exponent: u64) -> Uncertain<n> {
+  line.evaluate(Formula.parse("x^{exponent}"), Map.of_pairs([("x", x)]))
+}
+
+// A piece of the line, with those that the model says hold its powers.
+data Base { piece: Piece, powers: List<Piece> }
+
+fn bases<n>(fixture: Fixture<n>, pieces: [Piece], exponent: Int) -> List<Base> {
+  pieces.map(piece => Base { piece, powers: piece.powers(fixture.pieces, exponent) })
+}
+
+fn expect_just_the_powers<n>(fixture: Fixture<n>, xs: [Base], exponent: Int) {
+  actual = power(fixture.line, fixture.set(xs.map(x => x.piece)), u64(exponent))
+  expect actual == fixture.set(xs.flat_map(x => x.powers))
+}
+
+fn expect_just_the_solutions<n>(fixture: Fixture<n>, xs: [Base], exponent: Int, ys: [Piece]) {
+  roots = xs.filter(x => x.powers.any(y => ys.has(y))).map(x => x.piece)
+  powers = ys.filter(y => xs.any(x => x.powers.has(y)))
+  values = named(fixture.set(xs.map(x => x.piece)), fixture.set(ys))
+  for effort in Effort.all {
+    answer = fixture.line.narrow([Equation.parse("x^{exponent} = y")], values, effort)
+    if roots.is_empty() {
+      expect answer is none
+    } else {
+      expect answer == named(fixture.set(roots), fixture.set(powers))
+    }
+  }
+}
+
+const most = Int.max_value()
+
+// On the first lines, many powers land on points. On the last, they only just miss them.
+fn hard_lines() -> List<Fixture<1>> {
+  [
+    Fixture<1>([]),
+    one_word(),
+    Fixture<1>([1, 2, 3, 6, 31, 61, 62].map(bits => ratio(1 << bits))),
+    Fixture<1>([ratio(3, 2), ratio(27, 8), ratio(3.pow(39), 1 << 39), ratio(2), ratio(most)]),
+    Fixture<1>([1, 2, 3, 5, 63, 64, 65].map(less => ratio(most, most - less))),
+  ]
+}
+
+test "each power up to the 64th, of every piece, is just what the model gives" {
+  exponent = each(1..=64)
+  for fixture in hard_lines() {
+    xs = bases(fixture, fixture.pieces, exponent)
+    for x in xs { expect_just_the_powers(fixture, [x], exponent) }
+  }
+}
+
+test "each root up to the 64th, of every piece, is found even if it's irrational" {
+  exponent = each(1..=64)
+  for fixture in hard_lines() {
+    xs = bases(fixture, fixture.pieces, exponent)
+    for y in fixture.pieces { expect_just_the_solutions(fixture, xs, exponent, [y]) }
+  }
+}
+
+type Exponent = Int where 1 <= it <= 64
+type Part = Int where 1 <= it <= 40
+
+// Returns a line with these fractions, and with their powers where those fit.
+fn line_with_powers(parts: [(Part, Part)], exponent: Int) -> Fixture<2> {
+  chosen = parts.map(((above, below)) => ratio(above, below))
+  powers = chosen.filter_map(x => Ratio {
+    above: try x.above.checked_pow(exponent),
+    below: try x.below.checked_pow(exponent),
+  })
+
+  Fixture<2>(chosen + powers)
+}
+
+test "a power of any set keeps just what the model does, forward and backward" (
+  parts: [(Part, Part); 7],
+  exponent: Exponent,
+  shapes: [Shape; 2],
+) {
+  fixture = line_with_powers(parts, exponent)
+  xs = bases(fixture, fixture.pick(shapes[0]), exponent)
+  expect_just_the_powers(fixture, xs, exponent)
+  expect_just_the_solutions(fixture, xs, exponent, fixture.pick(shapes[1]))
+  expect_just_the_solutions(fixture, xs, exponent, fixture.pieces)
+}
+
+type HighExponent = Int where 65 <= it <= 300
+
+test "a power above the 64th misses nothing" (exponent: HighExponent, shape: Shape) {
+  for fixture in hard_lines() {
+    line = fixture.line
+    for x in bases(fixture, fixture.pick(shape).first_items(3), exponent) {
+      values = named(fixture.set([x.piece]), fixture.set(x.powers))
+      actual = power(line, values["x"], u64(exponent))
+      expect line.union(actual, values["y"]) == actual
+      expect line.narrow([Equation.parse("x^{exponent} = y")], values) == values
+    }
+  }
+}
+
+// Writes a power of x with only squares and products.
+fn by_squaring(exponent: u64) -> Text {
+  if exponent == 1 { return "x" }
+  "({by_squaring(exponent / 2)}^2{if exponent % 2 == 1 { " * x" } else { "" }})"
+}
+
+type AnyExponent = u64 where it > 0
+
+test "no power is wider than squaring and multiplying" (
+  exponents: (HighExponent, AnyExponent),
+  shapes: [Shape; 2],
+  effort: Effort,
+) {
+  for fixture in hard_lines() {
+    line = fixture.line
+    values = named(fixture.set(fixture.pick(shapes[0])), fixture.set(fixture.pick(shapes[1])))
+    for exponent in [u64(exponents.0), exponents.1] {
+      widest = line.evaluate(Formula.parse(by_squaring(exponent)), values)
+      expect line.union(power(line, values["x"], exponent), widest) == widest
+
+      answer = line.narrow([Equation.parse("x^{exponent} = y")], values, effort) else continue
+      limits = line.narrow([Equation.parse("{by_squaring(exponent)} = y")], values, effort)
+        else panic("squaring and multiplying ruled out more")
+      expect answer.all((name, set) => line.union(set, limits[name]) == limits[name])
+    }
+  }
 }
