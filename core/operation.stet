@@ -27,7 +27,7 @@ pub type Operation { entries: List<u16>, last_cell: Int, pub readonly scale: Pro
   claim @entries.size == @scale.rising.size * @scale.rising.size and are_right(@entries, @scale)
 
 // Returns the cell that holds the exact result for points i and j.
-spec fn exact_cell(scale: Scale, i: Int, j: Int) -> Int {
+pub spec fn exact_cell(scale: Scale, i: Int, j: Int) -> Int {
   scale.cell(scale.law.of(scale.point(i), scale.point(j)))
 }
 
@@ -99,7 +99,7 @@ fn locate(rising: [Fraction], value: Wide, start: Size, _scale: ProofOnly<Scale>
 pub fn Operation.byte_size(self) -> Int { 2 * @entries.size }
 
 // Returns the cell that holds the exact result for two points.
-inline fn Operation.lookup(self, i: Int, j: Int) -> Int {
+pub inline fn Operation.lookup(self, i: Int, j: Int) -> Int {
   claim @scale.has_point(i) and @scale.has_point(j) and result == exact_cell(@scale, i, j)
 
   sign = if i + j < 0 { -1 } else { 1 }
