@@ -123,8 +123,6 @@ pub fn NumberLine.reciprocal<n>(self, x: Uncertain<n>) -> Uncertain<n> {
 pub fn NumberLine.square<n>(self, x: Uncertain<n>) -> Uncertain<n> {
   claim every value: Rational {
     if @has(x, value) { @has(result, value.times(value)) }
-  } by {
-    square_is_of_magnitude(@points, value)
   }
 
   // A point may only be the square of an irrational number, which is then between the two factors.
@@ -134,46 +132,38 @@ pub fn NumberLine.square<n>(self, x: Uncertain<n>) -> Uncertain<n> {
 
   claim result.may_divide_by_zero == x.may_divide_by_zero
 
-  var cells = Cells<n>.empty()
-  magnitudes = x.cells.union(x.cells.negated()).positive()
-  for run in magnitudes.runs() {
-    invariant _rest.reads(magnitudes)
-    invariant every value: Rational {
-      if magnitudes.holds(@points.cell(value)) and @points.cell(value) < _rest.next_cell() {
-        cells.holds(@points.cell(value.times(value)))
-      }
-    }
+  var powers = @powers()
+  @power(x, 2, edit powers)
+}
 
-    invariant every cell: Int {
-      if cells.holds(cell) { @has_square_in(cell, x) }
-    }
-
-    cells.add(@square_of(run))
+fn NumberLine.power<n>(
+  self,
+  x: Uncertain<n>,
+  exponent: Exponent,
+  edit powers: Powers,
+) -> Uncertain<n> {
+  cells = if exponent % 2 == 0 {
+    @powers_from_zero(x.cells.union(x.cells.negated()), exponent, edit powers)
+  } else {
+    above = @powers_from_zero(x.cells, exponent, edit powers)
+    above.union(@powers_from_zero(x.cells.negated(), exponent, edit powers).negated())
   }
 
-  proof result_is_given(@points, rational.whole(0), :multiply, rational.whole(0))
-  if x.has_zero() { cells.add(zero) }
   @derived(cells, x, x)
 }
 
-// Returns the cells that hold the squares of a run of positive cells.
-fn NumberLine.square_of<n>(self, run: Run) -> Run {
-  require 0 < run.first <= run.last <= @points.last_cell()
-  claim never panics
-  claim every x: Rational {
-    if run.has(@points.cell(x)) { result.has(@points.cell(x.times(x))) }
-  } by {
-    products_are_found(@points, @products, x, x)
+// Returns the powers of those bases that aren't negative.
+fn NumberLine.powers_from_zero<n>(
+  self,
+  bases: Cells<n>,
+  exponent: Exponent,
+  edit powers: Powers,
+) -> Cells<n> {
+  var cells = bases.intersection(Cells<n>.of(zero))
+  positive = bases.positive()
+  for run in positive.runs() {
+    cells.add(powers.of_run(run, exponent, @points.cell_of_one()))
   }
 
-  claim every cell: Int {
-    if result.has(cell) {
-      any i: Int { run.has(i) and gives_for_any_signs(@points, i, i, cell) }
-    }
-  } by {
-    products_are_true(@points, @products)
-    operation.result_is_on_diagonal(@products, @points.rising.size, run, cell)
-  }
-
-  @products.of_runs(run, run, @points.cell_of_one())
+  cells
 }

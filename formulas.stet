@@ -17,7 +17,7 @@ pub UnknownName is Shown {
 
 // Returns a set with every value that the formula can have. Each step is widened to whole points
 // and gaps, and a name that's used twice is treated as two numbers, so it may have other values
-// too.
+// too. A power up to the 64th is one step.
 pub fn NumberLine.evaluate<n>(
   self,
   formula: Formula,
@@ -38,7 +38,7 @@ pub fn NumberLine.evaluate<n>(
   claim if succeeds and all_fit { @fits(result) }
   claim fails == any step in steps { step is :named(name) and not values.has(name) }
 
-  var results = List<Uncertain<n>>()
+  var results = List<Uncertain<n>>(), powers = @powers()
   for done, step in formula.steps {
     invariant results.size == done
     invariant if all_fit {
@@ -63,7 +63,7 @@ pub fn NumberLine.evaluate<n>(
       :constant(value) => @number(value)
       :named(name) => @value_of(name, values)
       :negate(x) => @negate(results[x])
-      :square(x) => @square(results[x])
+      :power(x, exponent) => @power(results[x], exponent, edit powers)
       :binary(operator, a, b) => @apply(operator, results[a], results[b])
     })
   }

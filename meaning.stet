@@ -101,7 +101,7 @@ spec fn uses_flagged<n>(steps: [Step], at: Int, sets: Map<Text, Uncertain<n>>) -
   0 <= at < steps.size and match steps[at] {
     :constant(_) => false
     :named(name) => sets.get(name) is some(set) and set.may_divide_by_zero
-    :negate(x) | :square(x) => x < at and uses_flagged(steps, x, sets)
+    :negate(x) | :power(x, _) => x < at and uses_flagged(steps, x, sets)
     :binary(_, a, b) =>
       max(a, b) < at and (uses_flagged(steps, a, sets) or uses_flagged(steps, b, sets))
   }

@@ -61,10 +61,10 @@ pub fn NumberLine.narrow<n>(
   spec start = sets
   may_divide_by_zero = system.named.any((name, _) => values[name].may_divide_by_zero)
   prove may_divide_by_zero == has_flagged_name(equations, values)
-  var agenda = Agenda(sets.size)
+  var agenda = Agenda(sets.size), powers = @powers()
   every_step: List<Size> = List.filled_by(sets.size, at => at)
-  is_possible = @propagate(system, edit sets, every_step, edit agenda)
-    and (effort == :quick or @try_each_cell(system, edit sets))
+  is_possible = @propagate(system, edit sets, every_step, edit agenda, edit powers)
+    and (effort == :quick or @try_each_cell(system, edit sets, edit powers))
   if not is_possible and not may_divide_by_zero { return none }
 
   prove only_shrank(start, sets) and @keeps_solutions(system.steps, start, sets)
@@ -153,7 +153,7 @@ fn System.new(equations: [Equation]) -> System {
         :constant(_) => system.push(step, [])
         :named(name) => system.step_named(name)
         :negate(x) => system.push(:negate(moved[x]), [moved[x]])
-        :square(x) => system.push(:square(moved[x]), [moved[x]])
+        :power(x, exponent) => system.push(:power(moved[x], exponent), [moved[x]])
         :binary(operator, a, b) =>
           system.push(:binary(operator, moved[a], moved[b]), [moved[a], moved[b]])
       }
@@ -242,7 +242,7 @@ fn NumberLine.starting_sets<n>(
     sets.push(match step {
       :constant(value) => @number(value)
       :named(name) => @value_of(name, values)
-      :negate(_) | :square(_) | :binary(_, _, _) => @everything()
+      :negate(_) | :power(_, _) | :binary(_, _, _) => @everything()
     })
   }
 
@@ -262,7 +262,12 @@ fn NumberLine.starting_sets<n>(
 
 // Removes each cell of a name's set that leads to an empty set when it's that name's only cell,
 // until none does. Returns false if a set becomes empty.
-fn NumberLine.try_each_cell<n>(self, system: System, edit sets: [Uncertain<n>]) -> Bool {
+fn NumberLine.try_each_cell<n>(
+  self,
+  system: System,
+  edit sets: [Uncertain<n>],
+  edit powers: Powers,
+) -> Bool {
   claim only_shrank(old sets, sets) and @keeps_solutions(system.steps, old sets, sets)
   claim result or every numbers: Numbers { not @has_values(old sets, system.steps, numbers) }
 
@@ -297,7 +302,7 @@ fn NumberLine.try_each_cell<n>(self, system: System, edit sets: [Uncertain<n>]) 
           }
         }
 
-        if not @propagate(system, edit trial, system.affected[at], edit agenda) {
+        if not @propagate(system, edit trial, system.affected[at], edit agenda, edit powers) {
           ruled_out.add(Run.single(cell))
         }
 
@@ -310,7 +315,10 @@ fn NumberLine.try_each_cell<n>(self, system: System, edit sets: [Uncertain<n>]) 
       spec before = sets
       sets[at].cells = sets[at].cells.without(ruled_out)
       prove @keeps_solutions(system.steps, before, sets)
-      if not @propagate(system, edit sets, system.affected[at], edit agenda) { return false }
+      if not @propagate(system, edit sets, system.affected[at], edit agenda, edit powers) {
+        return false
+      }
+
       catch_up(edit trial, sets, at, agenda.shrunk)
       has_shrunk = true
     }
@@ -365,6 +373,7 @@ fn NumberLine.propagate<n>(
   edit sets: [Uncertain<n>],
   start: [Size],
   edit agenda: Agenda,
+  edit powers: Powers,
 ) -> Bool {
   claim only_shrank(old sets, sets) and @keeps_solutions(system.steps, old sets, sets)
   claim result or every numbers: Numbers { not @has_values(old sets, system.steps, numbers) }
@@ -378,7 +387,7 @@ fn NumberLine.propagate<n>(
 
     at = agenda.next() else return true
     seen = agenda.shrunk.size
-    @revise(system.steps, at, edit sets, edit agenda.shrunk)
+    @revise(system.steps, at, edit sets, edit agenda.shrunk, edit powers)
     for index in seen..agenda.shrunk.size {
       changed = agenda.shrunk[index]
       if sets[changed].is_empty() { return false }
@@ -395,6 +404,7 @@ fn NumberLine.revise<n>(
   at: Size,
   edit sets: [Uncertain<n>],
   edit shrunk: List<Size>,
+  edit powers: Powers,
 ) {
   claim only_shrank(old sets, sets) and @keeps_solutions(steps, old sets, sets)
   claim only_differ_at(shrunk, old sets, sets)
@@ -406,9 +416,9 @@ fn NumberLine.revise<n>(
       restrict(edit sets, at, @negate(sets[x]).cells, edit shrunk)
       restrict(edit sets, x, @negate(sets[at]).cells, edit shrunk)
     }
-    :square(x) => {
-      restrict(edit sets, at, @square(sets[x]).cells, edit shrunk)
-      restrict(edit sets, x, @square_roots(sets[at]).cells, edit shrunk)
+    :power(x, exponent) => {
+      restrict(edit sets, at, @power(sets[x], exponent, edit powers).cells, edit shrunk)
+      restrict(edit sets, x, @roots(sets[at].cells, exponent, edit powers), edit shrunk)
     }
     :binary(operator, a, b) => {
       proof results_are_given(@points, operator)
@@ -504,52 +514,37 @@ fn NumberLine.factors<n>(self, products: Uncertain<n>, other: Uncertain<n>) -> U
   if products.has_zero() and other.has_zero() { @everything() } else { @divide(products, other) }
 }
 
-// Returns the values, of either sign, whose squares are in `squares`.
-fn NumberLine.square_roots<n>(self, squares: Uncertain<n>) -> Uncertain<n> {
-  claim every x: Rational {
-    if @has(squares, x.times(x)) { @has(result, x) }
-  } by {
-    square_is_of_magnitude(@points, x)
+// Returns the cells that hold a number, of either sign, whose power is in `results`.
+fn NumberLine.roots<n>(
+  self,
+  results: Cells<n>,
+  exponent: Exponent,
+  edit powers: Powers,
+) -> Cells<n> {
+  above = @roots_from_zero(results, exponent, edit powers)
+  below = if exponent % 2 == 0 {
+    above
+  } else {
+    @roots_from_zero(results.negated(), exponent, edit powers)
   }
 
-  var roots = squares.cells.intersection(Cells<n>.of(zero))
-  positive = squares.cells.positive()
-  for run in positive.runs() {
-    invariant _rest.reads(positive)
-    invariant every x: Rational {
-      if x.above >= 0
-          and @has(squares, x.times(x))
-          and @points.cell(x.times(x)) < max(1, _rest.next_cell()) {
-        roots.holds(@points.cell(x))
-      }
-    }
-
-    roots.add(@positive_roots(run))
-  }
-
-  @holding(roots.union(roots.negated()))
+  above.union(below.negated())
 }
 
-fn NumberLine.positive_roots<n>(self, squares: Run) -> Run {
-  claim every x: Rational {
-    if x.above > 0 and squares.has(@points.cell(x.times(x))) { result.has(@points.cell(x)) }
+// Returns the roots that aren't negative.
+fn NumberLine.roots_from_zero<n>(
+  self,
+  results: Cells<n>,
+  exponent: Exponent,
+  edit powers: Powers,
+) -> Cells<n> {
+  var cells = results.intersection(Cells<n>.of(zero))
+  positive = results.positive()
+  for run in positive.runs() {
+    cells.add(powers.roots_of_run(run, exponent, @points.cell_of_one()))
   }
 
-  // Squares rise with the positive cells, so two binary searches over those find the roots.
-  count = @points.last_cell()
-  too_low = count.partition_point(i => @square_of(Run.single(i + 1)).last < squares.first)
-  last = count.partition_point(i => @square_of(Run.single(i + 1)).first <= squares.last)
-  proof {
-    if too_low > 0 {
-      squares_bound_others(@points, too_low, @square_of(Run.single(too_low)))
-    }
-
-    if last < count {
-      squares_bound_others(@points, last + 1, @square_of(Run.single(last + 1)))
-    }
-  }
-
-  Run { first: too_low + 1, last }
+  cells
 }
 
 fn Uncertain.without_zero<n>(self) -> Uncertain<n> {

@@ -10,6 +10,7 @@ import ./core/fraction
 import ./core/law { Law }
 import ./core/operation { Operation, max_cell }
 import ./core/points { Points, is_needed }
+import ./core/powers { Exponent, Powers }
 import ./core/range
 import ./core/rational { order, sign }
 import ./core/scale
@@ -211,6 +212,11 @@ pub fn NumberLine.intersection<n>(self, a: Uncertain<n>, b: Uncertain<n>) -> Unc
 
 fn NumberLine.whole<n>(self) -> Run {
   Run { first: -@points.last_cell(), last: @points.last_cell() }
+}
+
+// Returns a place to keep the powers that one call works out.
+fn NumberLine.powers<n>(self) -> Powers {
+  Powers(@products, @points.rising[@points.cell_of_one() / 2..])
 }
 
 fn NumberLine.holding<n>(self, cells: Cells<n>) -> Uncertain<n> {

@@ -49,6 +49,12 @@ pub spec fn Rational.times(self, other: Rational) -> Rational {
   Rational { above: @above * other.above, below: @below * other.below }
 }
 
+pub spec fn Rational.power(self, exponent: Int) -> Rational {
+  opaque
+
+  Rational { above: @above.power(exponent), below: @below.power(exponent) }
+}
+
 pub proof fn order_flips(x: Rational, y: Rational) {
   about order(x, y)
   claim order(y, x) == -order(x, y)

@@ -2,6 +2,7 @@
 
 import scan { ParseError, Scanner }
 import ./fraction { Fraction }
+import ./powers { Exponent, max_exponent }
 import ./rational { Rational }
 
 pub table Operator | symbol: Str | precedence: Int {
@@ -26,7 +27,7 @@ pub type Step =
   | constant(Fraction)
   | named(Text)
   | negate(Size)
-  | square(Size)
+  | power(Size, Exponent)
   | binary(Operator, Size, Size)
 
 // One exact number for each name.
@@ -41,10 +42,7 @@ pub spec fn true_value(steps: [Step], at: Int, numbers: Numbers) -> Rational? {
     :constant(value) => value.value()
     :named(name) => numbers.named.get(name)
     :negate(x) if x < at => (try true_value(steps, x, numbers)).negated()
-    :square(x) if x < at => {
-      base = try true_value(steps, x, numbers)
-      base.times(base)
-    }
+    :power(x, exponent) if x < at => (try true_value(steps, x, numbers)).power(exponent)
     :binary(operator, a, b) if max(a, b) < at =>
       operator.of(try true_value(steps, a, numbers), try true_value(steps, b, numbers))
     else => none
@@ -133,15 +131,22 @@ fn read_atom(edit input: Scanner) -> Step fails ParseError {
   :named(name)
 }
 
-// If a power comes next, raises the latest step to it by repeated squaring.
+// If a power comes next, raises the latest step to it. If that's too high for one step, the first
+// takes the exponent's leading bits, and the rest follow by squaring and multiplying.
 fn Builder.read_power(edit self, edit input: Scanner) fails ParseError {
   if not input.eat_token("^") { return }
   exponent = input.eat_word(number_chars).to_u64() else fail input.error("expected a whole number")
   if exponent == 0 { fail input.error("a power has to be at least 1") }
 
+  // The step is left as it is, so that 2^1/3 is still one number divided by another.
+  if exponent == 1 { return }
+
   base = @latest()
-  for bit in reverse 0..exponent.bit_width() - 1 {
-    @steps.push(:square(@latest()))
+  var low_bits = 0
+  while exponent >> low_bits > max_exponent { low_bits += 1 }
+  @steps.push(:power(base, Int(exponent >> low_bits)))
+  for bit in reverse 0..low_bits {
+    @steps.push(:power(@latest(), 2))
     if (exponent >> bit) & 1 == 1 { @steps.push(:binary(:multiply, @latest(), base)) }
   }
 }

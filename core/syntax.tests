@@ -4,7 +4,7 @@ fn factors(steps: [Step]) -> i128 {
   for step in steps {
     counts.push(match step {
       :named(_) => 1
-      :square(x) => 2 * counts[x]
+      :power(x, exponent) => exponent * counts[x]
       :binary(:multiply, a, b) => counts[a] + counts[b]
       else => panic("a power only multiplies")
     })
@@ -13,10 +13,10 @@ fn factors(steps: [Step]) -> i128 {
   counts[counts.size - 1]
 }
 
-type Exponent = u64 where it > 0
+type AnyExponent = u64 where it > 0
 
 // No line has points that are close enough to tell the highest powers apart.
-test "a power has as many factors as its exponent" (exponent: Exponent) {
+test "a power has as many factors as its exponent" (exponent: AnyExponent) {
   expect factors(parse_formula("x^{exponent}")) == exponent
 }
 

@@ -233,10 +233,3 @@ proof fn quotients_are_products(line: Points) {
     }
   }
 }
-
-proof fn square_is_of_magnitude(line: Points, x: Rational) {
-  claim x.abs().times(x.abs()) == x.times(x)
-  claim line.cell(x.abs()) == max(line.cell(x), -line.cell(x))
-
-  points.cell_of_negative(line, x)
-}

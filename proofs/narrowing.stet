@@ -41,50 +41,3 @@ proof fn products_are_undone(line: Points, x: Rational, y: Rational) {
     scale.cells_rise(line.line(), quotient.times(y), x)
   }
 }
-
-// The squares of positive numbers are in the order of those numbers' cells.
-proof fn squares_rise(line: Points, x: Rational, y: Rational) {
-  require 0 < line.cell(x) < line.cell(y)
-  claim line.cell(x.times(x)) <= line.cell(y.times(y))
-
-  scale.cells_rise(line.line(), x, y)
-  law.rises(:multiplication, y, y, x, x)
-  scale.cells_rise(line.line(), x.times(x), y.times(y))
-}
-
-// True if the squares of all the numbers up to this positive cell are below the cell `limit`.
-spec fn squares_are_below(line: Points, cell: Int, limit: Int) -> Bool {
-  every x: Rational {
-    if 0 < line.cell(x) <= cell { line.cell(x.times(x)) < limit }
-  }
-}
-
-// True if the squares of all the numbers from this positive cell on are above the cell `limit`.
-spec fn squares_are_above(line: Points, cell: Int, limit: Int) -> Bool {
-  every x: Rational {
-    if cell <= line.cell(x) { line.cell(x.times(x)) > limit }
-  }
-}
-
-proof fn squares_bound_others(line: Points, cell: Int, squares: Run) {
-  require cell > 0, line.has_cell(cell)
-  require every x: Rational {
-    if line.cell(x) == cell { squares.has(line.cell(x.times(x))) }
-  }
-
-  claim squares_are_below(line, cell, squares.last + 1)
-    and squares_are_above(line, cell, squares.first - 1)
-
-  member = line.line().member(cell)
-  prove every x: Rational {
-    if 0 < line.cell(x) < cell { line.cell(x.times(x)) <= squares.last }
-  } by {
-    squares_rise(line, x, member)
-  }
-
-  prove every x: Rational {
-    if cell < line.cell(x) { line.cell(x.times(x)) >= squares.first }
-  } by {
-    squares_rise(line, member, x)
-  }
-}

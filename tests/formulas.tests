@@ -23,6 +23,7 @@ test value {
   "3^1"                       => "3"
   "2 / 3^2"                   => "(1/5, 1/4)"
   "0.25"                      => "1/4"
+  "11^1/7"                    => "11/7"
   "-11/7"                     => "-11/7"
   "x"                         => "[-1, 2]"
   "-x"                        => "[-2, 1]"

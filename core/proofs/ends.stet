@@ -190,44 +190,3 @@ spec fn operand_between(
   scale.cells_rise(line, line.law.of(operand, other), target)
   operand
 }
-
-// A result for two cells is also one for some cell between them, combined with itself.
-pub proof fn result_is_on_diagonal(table: Operation, origin: Int, run: Run, cell: Int) {
-  require table.runs_give(origin, run, run, cell), table.has_run(origin, run)
-  claim any k: Int { run.has(k) and table.gives(origin, k, k, cell) }
-
-  line = table.scale
-  both = Run { first: run.first - origin, last: run.last - origin }
-  prove every x: Rational {
-    every y: Rational {
-      if is_in(line, x, both) and is_in(line, y, both) {
-        lowest_cell(line, both.first, both.first)
-          <= line.cell(line.law.of(x, y))
-          <= highest_for(line, both, both)
-      }
-    }
-  } by {
-    inverses_are_mirrored(line, x, y)
-    nothing_is_lower(line, -both.last, -both.last, line.law.inverse(x), line.law.inverse(y))
-  }
-
-  k = diagonal_cell(line, both.first, both.last, cell - origin)
-  (p, q) = operands_for(line, Run.single(k), Run.single(k), cell - origin)
-  prove table.gives(origin, line.cell(p) + origin, line.cell(q) + origin, cell)
-}
-
-// Of two neighboring cells one is a point, so their results with themselves leave no cell out.
-spec fn diagonal_cell(line: Scale, first: Int, last: Int, cell: Int) -> Int {
-  opaque
-
-  require line.is_valid(), -line.last_cell() <= first <= last <= line.last_cell()
-  require lowest_cell(line, first, first) <= cell <= -lowest_cell(line, -last, -last)
-  decreases last - first
-  claim first <= result <= last
-  claim lowest_cell(line, result, result) <= cell <= -lowest_cell(line, -result, -result)
-
-  if first == last or lowest_cell(line, last, last) <= cell { return last }
-  results_are_symmetric(line, last >> 1, last >> 1)
-  prove (1 - last) >> 1 == -(last >> 1)
-  diagonal_cell(line, first, last - 1, cell)
-}
