@@ -52,6 +52,8 @@ pub spec fn Rational.times(self, other: Rational) -> Rational {
 pub spec fn Rational.power(self, exponent: Int) -> Rational {
   opaque
 
+  claim if @above > 0 { result.above > 0 }
+
   Rational { above: @above.power(exponent), below: @below.power(exponent) }
 }
 
@@ -99,6 +101,15 @@ pub proof fn product_of_negatives(x: Rational, y: Rational) {
   claim x.negated().times(y) == x.times(y).negated()
     and x.times(y.negated()) == x.times(y).negated()
   claim x.negated().times(y.negated()) == x.times(y)
+}
+
+pub proof fn power_is_product(x: Rational, exponent: Int) {
+  require exponent >= 1
+  claim x.power(exponent) == if exponent == 1 { x } else { x.power(exponent - 1).times(x) }
+
+  unfold x.power(exponent)
+  unfold x.power(exponent - 1)
+  unfold x.power(exponent - 1).times(x)
 }
 
 pub proof fn subtracting_undoes_adding(x: Rational, y: Rational) {
