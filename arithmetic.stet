@@ -123,13 +123,12 @@ pub fn NumberLine.reciprocal<n>(self, x: Uncertain<n>) -> Uncertain<n> {
 pub fn NumberLine.square<n>(self, x: Uncertain<n>) -> Uncertain<n> {
   claim every value: Rational {
     if @has(x, value) { @has(result, value.times(value)) }
+  } by {
+    rational.power_is_product(value, 2)
+    rational.power_is_product(value, 1)
   }
 
-  // A point may only be the square of an irrational number, which is then between the two factors.
-  claim every cell: Int {
-    if result.cells.holds(cell) { @has_square_in(cell, x) }
-  }
-
+  claim @has_just_powers(result.cells, x.cells, 2)
   claim result.may_divide_by_zero == x.may_divide_by_zero
 
   var powers = @powers()
@@ -142,6 +141,18 @@ fn NumberLine.power<n>(
   exponent: Exponent,
   edit powers: Powers,
 ) -> Uncertain<n> {
+  proved require powers.scale() == @points.positive()
+  claim powers.scale() == @points.positive()
+  claim every value: Rational {
+    if @has(x, value) { @has(result, value.power(exponent)) }
+  } by {
+    power_is_given(@points, value, exponent)
+  }
+
+  claim @has_just_powers(result.cells, x.cells, exponent)
+  claim result.may_divide_by_zero == x.may_divide_by_zero
+
+  proof powers_have_signs(@points, exponent)
   cells = if exponent % 2 == 0 {
     @powers_from_zero(x.cells.union(x.cells.negated()), exponent, edit powers)
   } else {
@@ -159,9 +170,27 @@ fn NumberLine.powers_from_zero<n>(
   exponent: Exponent,
   edit powers: Powers,
 ) -> Cells<n> {
+  proved require powers.scale() == @points.positive()
+  claim powers.scale() == @points.positive()
+  claim every cell: Int {
+    result.holds(cell) == any base: Int {
+      base >= 0 and bases.holds(base) and has_power_in(@points, base, exponent, cell)
+    }
+  }
+
+  proof powers_are_true(@points, exponent)
   var cells = bases.intersection(Cells<n>.of(zero))
   positive = bases.positive()
   for run in positive.runs() {
+    invariant _rest.reads(positive) and powers.scale() == @points.positive()
+    invariant every cell: Int {
+      cells.holds(cell) == any base: Int {
+        0 <= base < max(1, _rest.next_cell())
+          and bases.holds(base)
+          and has_power_in(@points, base, exponent, cell)
+      }
+    }
+
     cells.add(powers.of_run(run, exponent, @points.cell_of_one()))
   }
 

@@ -40,7 +40,7 @@ pub fn NumberLine.evaluate<n>(
 
   var results = List<Uncertain<n>>(), powers = @powers()
   for done, step in formula.steps {
-    invariant results.size == done
+    invariant results.size == done and powers.scale() == @points.positive()
     invariant if all_fit {
       every set in results { @fits(set) }
     }

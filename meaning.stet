@@ -55,9 +55,30 @@ spec fn NumberLine.has_result_in<n>(
   }
 }
 
-// True if two numbers from the same point or gap of the set have their product in the cell.
-spec fn NumberLine.has_square_in<n>(self, cell: Int, set: Uncertain<n>) -> Bool {
-  any i: Int { set.cells.holds(i) and gives(@points, i, :multiply, i, cell) }
+// The set has just the points and gaps that hold this power of a real number in `bases`.
+spec fn NumberLine.has_just_powers<n>(self, set: Cells<n>, bases: Cells<n>, exponent: Int) -> Bool {
+  every cell: Int {
+    set.holds(cell) == any base: Int {
+      bases.holds(base) and has_power_in(@points, base, exponent, cell)
+    }
+  }
+}
+
+// True if a real number in the cell `base` has its power in `cell`. That number may be irrational,
+// so this speaks of two rational ones in `base`, whose powers are in `cell` or on either side of
+// it.
+spec fn has_power_in(line: Points, base: Int, exponent: Int, cell: Int) -> Bool {
+  opaque
+
+  claim if result { line.has_cell(base) and line.has_cell(cell) }
+
+  any x: Rational {
+    any y: Rational {
+      line.cell(x) == base
+        and line.cell(y) == base
+        and line.cell(x.power(exponent)) <= cell <= line.cell(y.power(exponent))
+    }
+  }
 }
 
 // True if some numbers in cells i and j have their true result in `cell`.

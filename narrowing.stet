@@ -268,23 +268,25 @@ fn NumberLine.try_each_cell<n>(
   edit sets: [Uncertain<n>],
   edit powers: Powers,
 ) -> Bool {
+  proved require powers.scale() == @points.positive()
+  claim powers.scale() == @points.positive()
   claim only_shrank(old sets, sets) and @keeps_solutions(system.steps, old sets, sets)
   claim result or every numbers: Numbers { not @has_values(old sets, system.steps, numbers) }
 
   // Between trials, `trial` is the same as `sets`.
   var trial = copy sets, agenda = Agenda(sets.size)
   loop {
-    invariant trial == sets
+    invariant trial == sets and powers.scale() == @points.positive()
     invariant only_shrank(old sets, sets) and @keeps_solutions(system.steps, old sets, sets)
 
     var has_shrunk = false
     for _, at in system.named {
-      invariant trial == sets
+      invariant trial == sets and powers.scale() == @points.positive()
       invariant only_shrank(old sets, sets) and @keeps_solutions(system.steps, old sets, sets)
 
       var ruled_out = Cells<n>.empty()
       for cell in -@points.last_cell()..@points.last_cell() + 1 {
-        invariant trial == sets
+        invariant trial == sets and powers.scale() == @points.positive()
         invariant every numbers: Numbers {
           if @has_values(sets, system.steps, numbers)
               and true_value(system.steps, at, numbers) is some(x) {
@@ -375,6 +377,8 @@ fn NumberLine.propagate<n>(
   edit agenda: Agenda,
   edit powers: Powers,
 ) -> Bool {
+  proved require powers.scale() == @points.positive()
+  claim powers.scale() == @points.positive()
   claim only_shrank(old sets, sets) and @keeps_solutions(system.steps, old sets, sets)
   claim result or every numbers: Numbers { not @has_values(old sets, system.steps, numbers) }
   claim only_differ_at(agenda.shrunk, old sets, sets)
@@ -384,6 +388,7 @@ fn NumberLine.propagate<n>(
   loop {
     invariant only_shrank(old sets, sets) and @keeps_solutions(system.steps, old sets, sets)
     invariant only_differ_at(agenda.shrunk, old sets, sets)
+    invariant powers.scale() == @points.positive()
 
     at = agenda.next() else return true
     seen = agenda.shrunk.size
@@ -406,6 +411,8 @@ fn NumberLine.revise<n>(
   edit shrunk: List<Size>,
   edit powers: Powers,
 ) {
+  proved require powers.scale() == @points.positive()
+  claim powers.scale() == @points.positive()
   claim only_shrank(old sets, sets) and @keeps_solutions(steps, old sets, sets)
   claim only_differ_at(shrunk, old sets, sets)
     and every earlier in old shrunk { shrunk.has(earlier) }
@@ -521,6 +528,21 @@ fn NumberLine.roots<n>(
   exponent: Exponent,
   edit powers: Powers,
 ) -> Cells<n> {
+  proved require powers.scale() == @points.positive()
+  claim powers.scale() == @points.positive()
+  claim every x: Rational {
+    if results.holds(@points.cell(x.power(exponent))) { result.holds(@points.cell(x)) }
+  } by {
+    power_is_given(@points, x, exponent)
+  }
+
+  claim every base: Int {
+    result.holds(base) == any cell: Int {
+      results.holds(cell) and has_power_in(@points, base, exponent, cell)
+    }
+  }
+
+  proof powers_have_signs(@points, exponent)
   above = @roots_from_zero(results, exponent, edit powers)
   below = if exponent % 2 == 0 {
     above
@@ -538,9 +560,29 @@ fn NumberLine.roots_from_zero<n>(
   exponent: Exponent,
   edit powers: Powers,
 ) -> Cells<n> {
+  proved require powers.scale() == @points.positive()
+  claim powers.scale() == @points.positive()
+  claim every base: Int {
+    result.holds(base)
+      == (base >= 0 and any cell: Int {
+        results.holds(cell) and has_power_in(@points, base, exponent, cell)
+      })
+  }
+
+  proof powers_are_true(@points, exponent)
   var cells = results.intersection(Cells<n>.of(zero))
   positive = results.positive()
   for run in positive.runs() {
+    invariant _rest.reads(positive) and powers.scale() == @points.positive()
+    invariant every base: Int {
+      cells.holds(base)
+        == (base >= 0 and any cell: Int {
+          cell < max(1, _rest.next_cell())
+            and results.holds(cell)
+            and has_power_in(@points, base, exponent, cell)
+        })
+    }
+
     cells.add(powers.roots_of_run(run, exponent, @points.cell_of_one()))
   }
 

@@ -2,7 +2,14 @@
 
 pub module
 
-part arithmetic, formulas, narrowing, solving, meaning, proofs/arithmetic, proofs/narrowing
+part arithmetic
+part formulas
+part narrowing
+part solving
+part meaning
+part proofs/arithmetic
+part proofs/narrowing
+part proofs/powers
 
 import scan
 import ./core/cells { Cells, Run, highest_cell, zero }
@@ -10,7 +17,7 @@ import ./core/fraction
 import ./core/law { Law }
 import ./core/operation { Operation, max_cell }
 import ./core/points { Points, is_needed }
-import ./core/powers { Exponent, Powers }
+import ./core/powers { Exponent, Powers, reaches }
 import ./core/range
 import ./core/rational { order, sign }
 import ./core/scale
@@ -216,6 +223,8 @@ fn NumberLine.whole<n>(self) -> Run {
 
 // Returns a place to keep the powers that one call works out.
 fn NumberLine.powers<n>(self) -> Powers {
+  claim result.scale() == @points.positive()
+
   Powers(@products, @points.rising[@points.cell_of_one() / 2..])
 }
 

@@ -53,6 +53,7 @@ pub spec fn Rational.power(self, exponent: Int) -> Rational {
   opaque
 
   claim if @above > 0 { result.above > 0 }
+  claim if @above == 0 and exponent > 0 { result.above == 0 }
 
   Rational { above: @above.power(exponent), below: @below.power(exponent) }
 }
@@ -110,6 +111,20 @@ pub proof fn power_is_product(x: Rational, exponent: Int) {
   unfold x.power(exponent)
   unfold x.power(exponent - 1)
   unfold x.power(exponent - 1).times(x)
+}
+
+pub proof fn power_of_negative(x: Rational, exponent: Int) {
+  require exponent >= 1
+  decreases exponent
+  claim x.negated().power(exponent)
+    == if exponent % 2 == 0 { x.power(exponent) } else { x.power(exponent).negated() }
+
+  power_is_product(x, exponent)
+  power_is_product(x.negated(), exponent)
+  if exponent > 1 {
+    power_of_negative(x, exponent - 1)
+    product_of_negatives(x.power(exponent - 1), x)
+  }
 }
 
 pub proof fn subtracting_undoes_adding(x: Rational, y: Rational) {
