@@ -131,6 +131,8 @@ fn System.new(equations: [Equation]) -> System {
   for index, equation in equations {
     invariant system.only_has_names_of(equations)
     invariant every earlier in equations[..index] { system.has_names_of(earlier.steps) }
+
+    // A solution of all the equations also solves those that have been added.
     invariant every numbers: Numbers {
       if is_solution(equations, numbers) { system.is_solved_by(numbers) }
     }

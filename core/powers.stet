@@ -72,20 +72,11 @@ fn locate(rising: [Fraction], i: Size, exponent: Exponent) -> Int {
   next = rising.partition_point(point => compare(above, below, point) > 0)
   proof {
     power = line.point(i).power(exponent)
-    unfold line.point(i).power(exponent)
     big_power_is_power(rising[i].numerator, exponent)
-    big_power_is_power(rising[i].denominator, exponent)
     prove power.above == above.value() and power.below == below.value()
     power_is_not_below_one(line, i, exponent)
-    if next > 0 {
-      scale.compares_by_cell(line, power, next - 1)
-      unfold order(power, line.point(next - 1))
-    }
-
-    if next < rising.size {
-      scale.compares_by_cell(line, power, next)
-      unfold order(power, line.point(next))
-    }
+    if next > 0 { scale.compares_by_cell(line, power, next - 1) }
+    if next < rising.size { scale.compares_by_cell(line, power, next) }
   }
 
   if next < rising.size and compare(above, below, rising[next]) == 0 {
@@ -110,7 +101,6 @@ inline fn Powers.lookup(edit self, i: Int, exponent: Exponent) -> Int {
 
   proof square_is_product(@scale().point(i))
   proof power_of_mirrored_point(@scale(), i, exponent)
-  proof power_of_mirrored_point(@scale(), 0, exponent)
   if exponent == 2 { return @products.lookup(i, i) }
 
   @known.grow_to(exponent + 1, [])

@@ -107,10 +107,6 @@ pub proof fn product_of_negatives(x: Rational, y: Rational) {
 pub proof fn power_is_product(x: Rational, exponent: Int) {
   require exponent >= 1
   claim x.power(exponent) == if exponent == 1 { x } else { x.power(exponent - 1).times(x) }
-
-  unfold x.power(exponent)
-  unfold x.power(exponent - 1)
-  unfold x.power(exponent - 1).times(x)
 }
 
 pub proof fn power_of_negative(x: Rational, exponent: Int) {
@@ -119,12 +115,7 @@ pub proof fn power_of_negative(x: Rational, exponent: Int) {
   claim x.negated().power(exponent)
     == if exponent % 2 == 0 { x.power(exponent) } else { x.power(exponent).negated() }
 
-  power_is_product(x, exponent)
-  power_is_product(x.negated(), exponent)
-  if exponent > 1 {
-    power_of_negative(x, exponent - 1)
-    product_of_negatives(x.power(exponent - 1), x)
-  }
+  if exponent > 1 { power_of_negative(x, exponent - 1) }
 }
 
 pub proof fn subtracting_undoes_adding(x: Rational, y: Rational) {

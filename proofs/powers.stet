@@ -4,8 +4,6 @@ part of sorn
 
 proof fn power_is_given(line: Points, x: Rational, k: Int) {
   claim has_power_in(line, line.cell(x), k, line.cell(x.power(k)))
-
-  unfold has_power_in(line, line.cell(x), k, line.cell(x.power(k)))
 }
 
 proof fn powers_are_true(line: Points, k: Int) {
@@ -13,10 +11,7 @@ proof fn powers_are_true(line: Points, k: Int) {
 
   require k >= 1
 
-  claim every cell: Int { has_power_in(line, 0, k, cell) == (cell == 0) } by {
-    unfold has_power_in(line, 0, k, cell)
-    power_is_given(line, rational.whole(0), k)
-  }
+  claim every cell: Int { has_power_in(line, 0, k, cell) == (cell == 0) }
 
   claim every base: Int {
     every cell: Int {
@@ -31,8 +26,6 @@ proof fn powers_are_true(line: Points, k: Int) {
     every cell: Int {
       if base > 0 and has_power_in(line, base, k, cell) { cell > 0 }
     }
-  } by {
-    unfold has_power_in(line, base, k, cell)
   }
 }
 
@@ -41,15 +34,12 @@ proof fn positive_power_is_true(line: Points, base: Int, k: Int, cell: Int) {
 
   claim reaches(half, base - one, k, cell - one) == (base > 0 and has_power_in(line, base, k, cell))
 
-  unfold reaches(half, base - one, k, cell - one)
-  unfold has_power_in(line, base, k, cell)
   prove every x: Rational {
     if x.above > 0 {
       line.cell(x) == half.cell(x) + one and line.cell(x.power(k)) == half.cell(x.power(k)) + one
     }
   } by {
     points.cell_of_positive(line, x)
-    points.cell_of_positive(line, x.power(k))
   }
 }
 
@@ -63,7 +53,6 @@ proof fn powers_have_signs(line: Points, k: Int) {
     }
   } by {
     base_is_negated(line, base, k, cell)
-    base_is_negated(line, -base, k, if k % 2 == 0 { cell } else { -cell })
   }
 }
 
@@ -74,7 +63,6 @@ proof fn base_is_negated(line: Points, base: Int, k: Int, cell: Int) {
 
   claim if has_power_in(line, base, k, cell) { has_power_in(line, -base, k, mirror) }
 
-  unfold has_power_in(line, base, k, cell)
   prove every x: Rational {
     every y: Rational {
       if line.cell(x) == base
@@ -85,11 +73,6 @@ proof fn base_is_negated(line: Points, base: Int, k: Int, cell: Int) {
     }
   } by {
     rational.power_of_negative(x, k)
-    rational.power_of_negative(y, k)
     points.cell_of_negative(line, x)
-    points.cell_of_negative(line, y)
-    points.cell_of_negative(line, x.power(k))
-    points.cell_of_negative(line, y.power(k))
-    unfold has_power_in(line, -base, k, mirror)
   }
 }

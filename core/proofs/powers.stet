@@ -19,13 +19,7 @@ spec fn highest_power(line: Scale, cell: Int, k: Int) -> Int { -lowest_power(lin
 
 proof fn big_power_is_power(base: Int, k: Int) { claim big.power(base, k) == base.power(k) }
 
-proof fn square_is_product(x: Rational) {
-  claim x.power(2) == Law.multiplication.of(x, x)
-
-  rational.power_is_product(x, 2)
-  rational.power_is_product(x, 1)
-  unfold Law.multiplication.of(x, x)
-}
+proof fn square_is_product(x: Rational) { claim x.power(2) == Law.multiplication.of(x, x) }
 
 proof fn power_keeps_order(x: Rational, y: Rational, k: Int) {
   require x.above > 0, y.above > 0, k >= 1, order(x, y) >= 0
@@ -33,12 +27,9 @@ proof fn power_keeps_order(x: Rational, y: Rational, k: Int) {
   claim order(x.power(k), y.power(k)) == order(x, y)
 
   rational.power_is_product(x, k)
-  rational.power_is_product(y, k)
   if k > 1 {
     power_keeps_order(x, y, k - 1)
     law.rises(:multiplication, x.power(k - 1), x, y.power(k - 1), y)
-    unfold Law.multiplication.of(x.power(k - 1), x)
-    unfold Law.multiplication.of(y.power(k - 1), y)
   }
 }
 
@@ -47,12 +38,8 @@ proof fn power_of_inverse(line: Scale, x: Rational, k: Int) {
   claim line.cell(line.law.inverse(x)) == -line.cell(x)
   claim line.cell(line.law.inverse(x).power(k)) == -line.cell(x.power(k))
 
-  unfold line.law.inverse(x)
   unfold line.law.inverse(x.power(k))
-  unfold x.power(k)
-  unfold x.reciprocal().power(k)
   scale.cell_of_inverse(line, x)
-  scale.cell_of_inverse(line, x.power(k))
 }
 
 proof fn power_of_mirrored_point(line: Scale, i: Int, k: Int) {
@@ -67,9 +54,6 @@ proof fn power_is_not_below_one(line: Scale, i: Int, k: Int) {
   require is_positive_half(line), i >= 0, line.has_point(i), k >= 1
   claim power_cell(line, i, k) >= 0
 
-  scale.point_is_mirrored(line, i)
-  scale.point_is_mirrored(line, 0)
-  scale.points_rise(line, i, 0)
   power_keeps_order(line.point(i), line.point(0), k)
   scale.cells_rise(line, line.point(i).power(k), line.point(0).power(k))
   power_of_mirrored_point(line, 0, k)
@@ -81,7 +65,6 @@ proof fn nothing_is_lower(line: Scale, cell: Int, x: Rational, k: Int) {
 
   if cell > -line.last_cell() {
     p = line.point(cell >> 1)
-    scale.point_is_mirrored(line, cell >> 1)
     scale.compares_by_cell(line, x, cell >> 1)
     power_keeps_order(x, p, k)
     scale.cells_rise(line, x.power(k), p.power(k))
@@ -97,8 +80,6 @@ proof fn small_numbers_shrink(x: Rational, k: Int) {
   if k > 1 {
     small_numbers_shrink(x, k - 1)
     unfold order(x.power(k - 1).times(x), x.power(k - 1))
-    unfold x.power(k - 1).times(x)
-    rational.order_chains(x.power(k), x.power(k - 1), x)
   }
 }
 
@@ -259,7 +240,6 @@ proof fn ends_are_right(line: Scale, origin: Int, run: Run, k: Int, results: Run
   } by {
     found = base_for(line, first, last, k, cell - origin) + origin
     reaches_between_ends(line, found - origin, k, cell - origin)
-    prove run.has(found) and reaches(line, found - origin, k, cell - origin)
   }
 }
 
