@@ -40,6 +40,23 @@ fn parallel_lines(line: Line) {
   }
 }
 
+// They have a solution where x is between the points 1 and 2.
+fn polynomials(line: Line) {
+  equations = "x^5 - x^3 + x = y; y^3 = x + 2"
+  answer = narrow_within(2s, line, equations, all_of("x y", line.everything()))
+    else panic("the polynomials' solution was lost")
+
+  if not line.contains(answer["x"], Fraction(6, 5)) { panic("the polynomials' root was lost") }
+}
+
+// Each power of these points takes thousands of bits, so no trial should work one out again.
+fn high_powers_of_long_fractions() {
+  most = Int.max_value()
+  line = Line(List.filled_by(highest - 1, i => Fraction(most, most - (i + 1) * (i + 1))))
+  values = all_of("x y", line.everything())
+  if narrow_within(300ms, line, "x^63 = y", values) != values { panic("a power was lost") }
+}
+
 fn sum_of_whole_numbers(line: Line) {
   values = all_of("x y z", whole_numbers(line))
   if narrow_within(10s, line, "x + y = z", values) != values { panic("a whole number was lost") }
@@ -127,4 +144,6 @@ fn main() {
   any_three_names(line)
   sum_of_whole_numbers(line)
   parallel_lines(line)
+  polynomials(line)
+  high_powers_of_long_fractions()
 }

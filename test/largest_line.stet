@@ -50,4 +50,11 @@ fn main() {
   values["x"] = line.everything()
   roots = line.narrow([Equation.parse("x^2 = 16129")], values, :quick) else panic("no roots")
   check("x^2 = 16129", line.text(roots["x"]), "-127 or 127")
+
+  cube_root = line.narrow([Equation.parse("x^3 = -16384")], values, :quick) else panic("no root")
+  check("x^3 = -16384", line.text(cube_root["x"]), "(-26, -25)")
+
+  values["x"] = line.read("-1/16384 or 1/4 or [2, 3] or 16384")
+  powers = line.evaluate(Formula.parse("x^7"), values)
+  check("x^7", line.text(powers), "(-1/16384, 0) or 1/16384 or [128, 2187] or (16384, inf)")
 }

@@ -1,5 +1,5 @@
 import sorn { Effort, Equation, Formula, NumberLine, Uncertain }
-import ./fixture { Fixture, Shape, one_word }
+import ./fixture { Fixture, Shape, fraction, one_word }
 import ./model { Piece, Ratio, ratio }
 
 fn evaluated(chosen: Str, formula: Str, x: Str) -> Text {
@@ -135,6 +135,29 @@ test "a power of any set keeps just what the model does, forward and backward" (
   expect_just_the_powers(fixture, xs, exponent)
   expect_just_the_solutions(fixture, xs, exponent, fixture.pick(shapes[1]))
   expect_just_the_solutions(fixture, xs, exponent, fixture.pieces)
+}
+
+// The solution is x = c^(1/k) and y = 1/x, which are nearly always irrational.
+test "an irrational solution of several equations is never lost" (
+  parts: [(Part, Part); 7],
+  exponent: Exponent,
+  effort: Effort,
+) {
+  fixture = line_with_powers(parts, exponent)
+  (line, c) = (fixture.line, ratio(parts[0].0, parts[0].1))
+  equations = [
+    "x^{exponent} = {fraction(c)}",
+    "x * y = 1",
+    "x^{exponent + 1} * y + 1 = {fraction(c.plus(ratio(1)))}",
+    "(-y)^{2 * exponent} = {fraction(c.times(c).inverted())}",
+  ].map(text => Equation.parse(text))
+
+  answer = line.narrow(equations, named(line.everything(), line.everything()), effort)
+    else panic("the solution was lost")
+
+  roots = bases(fixture, fixture.pieces, exponent).filter(x => x.powers.any(y => y.has(c)))
+  x = fixture.set(roots.map(root => root.piece))
+  expect answer == named(x, line.reciprocal(x))
 }
 
 type HighExponent = Int where 65 <= it <= 300
