@@ -135,7 +135,7 @@ pub fn NumberLine.square<n>(self, x: Uncertain<n>) -> Uncertain<n> {
   @power(x, 2, edit powers)
 }
 
-fn NumberLine.power<n>(
+inline fn NumberLine.power<n>(
   self,
   x: Uncertain<n>,
   exponent: Exponent,
@@ -164,7 +164,7 @@ fn NumberLine.power<n>(
 }
 
 // Returns the powers of those bases that aren't negative.
-fn NumberLine.powers_from_zero<n>(
+inline fn NumberLine.powers_from_zero<n>(
   self,
   bases: Cells<n>,
   exponent: Exponent,
