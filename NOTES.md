@@ -1,19 +1,19 @@
 # Notes
 
 ## Open questions about the spec
-- **Should an odd power be one operation?** Here x^3 is x^2 * x, whose two factors may differ. For x
-  in [-1, 2] it gives [-4, 8], though the true values are [-1, 8], and so 1 / (x^3 + 2) is flagged
-  needlessly. Raising each range as a whole would be tighter, and needs a new operation.
+None.
 
 ## Rules that must always hold
 1. Every possible true result is in the set that comes back.
 2. A single operation adds nothing needless: each point or gap in its result holds a true result.
-   So an answer that's never small stays two separate ranges.
+   So an answer that's never small stays two separate ranges. A power up to the 64th is a single
+   operation, in narrowing too, where the number that's raised may be irrational.
 3. An open end is never taken for a closed one, or a closed one for an open one.
 4. A possible division by zero is always flagged, and no later calculation loses the flag. If a name
    in the equations is flagged, the answer from narrowing is flagged, whether or not there's a
    solution.
-5. Narrowing never removes a number that takes part in a solution, and never adds one.
+5. Narrowing never removes a number that takes part in a solution, even an irrational one, and never
+   adds one.
 6. Every number is in exactly one point or gap, and each point's negative and reciprocal are points.
    Nothing is rounded to make that so.
 

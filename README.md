@@ -41,7 +41,9 @@ The n in `NumberLine<n>` is how many 64-bit words a set takes. It has room for 8
 | Work out a formula | `line.evaluate(Formula.parse("1 / (x^2 - y)"), values)` |
 | Narrow the inputs of equations | `line.narrow(equations, values)`, whose answers are listed below |
 
-One operation returns only the cells that hold a true result. A formula of several steps may return more, since each step is widened, and a name that's used twice counts as two numbers. So does the x in an odd power, since x^3 is x^2 * x: for x in [-1, 2] it gives [-4, 8]. In the same way, narrowing never removes a solution, but what it leaves needn't be one. It tries each cell of each name by itself, unless you pass `:quick` as a third argument.
+One operation returns only the cells that hold a true result. A formula of several steps may return more, since each step is widened, and a name that's used twice counts as two numbers. In the same way, narrowing never removes a solution, but what it leaves needn't be one. It tries each cell of each name by itself, unless you pass `:quick` as a third argument.
+
+A power from 1 to 64 is one operation on the set of its base, which is worked out and widened first. For x in [-1, 2], `x^3` gives [-1, 8], while `x*x*x` gives [-4, 8]. It's as tight backward, so narrowing `x^3 = y` keeps just the cells of x that hold a number whose cube is in y's set, even an irrational one. A power above 64 takes several steps of squaring and multiplying, so it misses nothing but may be wider.
 
 If any name in the equations is flagged, `narrow` flags all of them, even when there's no solution. Other names always come back unchanged. So look at any name that's in the equations, such as x, to tell its answers apart:
 
@@ -62,11 +64,14 @@ There are two tables, for sums and for products. They only have entries for poin
 | `NumberLine<4>` | 255 | 10 KB | 0.1 ms | 16, 56 ns | 240, 300 ns | 100, 100 µs |
 | `NumberLine<64>` | 4,095 | 2.6 MB | 12 ms | 120, 470 ns | 1.0, 1.5 µs | 31, 28 ms |
 
+Powers above the square have no table. A call works out the power of each point that it needs in big integers, just once. That takes about 0.1 µs, or a few µs for the 64th power of a 63-bit fraction.
+
 Narrowing tries every cell, so its time depends on the line and on how many ranges the sets come to have. These times are with 4,095 cells:
 
 | Equations | Sets | Time |
 |-|-|-:|
 | `x^2 * y = 2` | Any numbers | 30 ms |
+| `x^5 - x^3 + x = y` with `y^3 = x + 2` | Any numbers | 0.2 s |
 | 5,000 unrelated ones, such as `x + y = 6` | `[1, 5]` | 0.2 s |
 | `x + y = z` | The whole numbers from -512 to 512 | 0.7 s |
 | `x + y + z = w` | The same | 5 s |
@@ -79,7 +84,8 @@ With four or more scattered names, or names that repeat, the time can grow with 
 These hold whatever fractions you choose. meaning.stet and core/scale.stet define the words that their claims use.
 - **The line is divided exactly.** Its points are just 0, 1, -1 and your fractions, with their negatives and reciprocals. Every number is in one point or gap, and every gap holds a number.
 - **No true result is missed** by any call in the Calculate row. That covers the tables' entries, the lookup by symmetry and the reading of runs of bits.
-- **No needless cell is added, so the ends are right.** Each cell of such a call's result holds a true result. For `square`, it holds the product of two numbers from one cell, which is the square of a number between them.
+- **No needless cell is added, so the ends are right.** Each cell of such a call's result holds a true result.
+- **One step for a power is exact, forward and backward.** For `square` and each power up to the 64th, the result has just the cells that hold a power of a number in the base's set, and keeps its flag. The roots are just the cells that hold a number whose power is in the given set. That number may be irrational, so the claims speak of two rational numbers in one cell, whose powers are in the result's cell or on either side of it. That a formula's power becomes this one step, and that `evaluate` and `narrow` add nothing to it, is only tested.
 - **Sets go in and come out right.** `cover` and `number` give just the cells that hold some of their numbers, the ranges from `ranges` hold just the set's numbers, and `contains` agrees with them.
 - **Division by zero is flagged.** Each call in the Calculate row flags its result exactly when an operand was flagged, or it divides by a set that has zero.
 - **`evaluate` misses nothing.** For any numbers from the names' sets, its result has the formula's value, or is flagged if that divides by zero. It keeps the flag of any name that the value depends on.
@@ -92,7 +98,7 @@ The compiler also checks that `add`, `multiply` and `divide` don't allocate, as 
 
 ### Where the proofs stop
 - Claims about sets are proved for `NumberLine<n>` where **n is 1, 2, 3, 4, 8, 16, 64 or 2,048**, which is the size of the largest line. To prove them for another size, add it to proved.stet.
-- "Number" means a rational number, of any size. The proofs don't speak of an irrational value, such as a solution of x^2 = 2.
+- "Number" means a rational number, of any size. Apart from one step for a power, the proofs don't speak of an irrational value, such as a solution of x^2 = 2.
 - They're about calls that return. That a call doesn't panic, and that narrowing ends, is only tested.
 - They start from a formula's steps and a range's ends, after the text has been read.
 - They assume the claims of Stet's std and big packages.
@@ -101,8 +107,9 @@ The compiler also checks that `add`, `multiply` and `divide` don't allocate, as 
 - **Reading and writing text.** Generated formulas are compared with their exact values, generated powers with their exponents, and generated sets and fractions have to read back. There are examples too.
 - **That narrowing removes anything.** For one operation, it has to leave just what a plain model does. That includes sets of dozens of ranges. Trying each cell has to leave just what a plain loop over `:quick` does.
 - **That a flagged answer is empty just when it would otherwise be none.** Generated equations are narrowed with and without their flags, and have to leave the same values.
-- **How long narrowing takes.** test/narrowing_time.sh runs bench/narrowing.stet, which limits the time for drawn equations in three scattered names, and for thousands of unrelated equations.
-- **Irrational solutions.** The square roots of every cell of one line are compared with the model.
+- **How long narrowing takes.** test/narrowing_time.sh runs bench/narrowing.stet, which limits the time for drawn equations in three scattered names, for thousands of unrelated equations, and for some with powers.
+- **Powers in formulas and equations.** Each power and root up to the 64th, of every cell of five lines, is compared with the model, as are those of generated sets. Higher powers have to miss nothing, and be no wider than squaring and multiplying.
+- **Irrational solutions.** Besides those roots, a planted irrational solution of four equations has to survive narrowing.
 - That `ranges` lists the ranges in order, and joins those that touch.
 - That a formula isn't widened or flagged more than its steps need, that only lines which are too large are refused, and that `checked_div` only refuses what doesn't fit.
 
