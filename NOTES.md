@@ -16,13 +16,27 @@ None.
    adds one.
 6. Every number is in exactly one point or gap, and each point's negative and reciprocal are points.
    Nothing is rounded to make that so.
+7. A precise answer is never wider, or more flagged, than the ordinary one or than thorough's.
+8. A precise result has just the points and gaps that hold a number from some combination's exact
+   result. A combination picks one point or gap for each name, which all of that name's uses get.
+   So if no name is used twice, each point and gap holds a true value. It's flagged just when a name
+   in the formula is, or some combination divides by something that holds zero.
+9. Precise narrowing keeps a point or gap only if each equation with that name has a combination
+   that picks it, from the sets that are returned, and whose two sides share a number. An equation
+   with no such combination has no solution, even if it has no names.
+
+Rules 8 and 9 needn't hold where a power is above 64, or an end has more than 8,192 bits above or
+below in lowest terms. The others always do, and a huge power never hangs or runs out of memory.
 
 ## Other rules
 - Infinity isn't a value. A set holds only real numbers, and the two outermost gaps have no end. So
   1/0 adds no value to a result, and only raises the flag.
 - 1 and -1 are always points, like 0, even if the caller doesn't choose them.
 - Narrowing removes values that make an equation divide by zero, and raises no flag for them.
-- Narrowing has no limit on its work, and `:thorough` is the default.
+- Narrowing has no limit on its work, and `:thorough` is the default. Nor has precise evaluation.
+- `evaluate` gives the ordinary answer for both `:quick` and `:thorough`. It does for `:precise` too
+  if a name in the formula has an empty set, or a combination is too large to work out.
+- Precise narrowing counts a combination that's too large to work out as a possible solution.
 - A range that holds no number, such as [2, 1] or (1, 1), is refused.
 - In a list of fractions every comma separates two, so "1,000" is 1 and 0. A number that's written
   with more than 5,000 digits is refused.
