@@ -18,10 +18,15 @@ pub UnknownName is Shown {
 // Returns a set with every value that the formula can have. Each step is widened to whole points
 // and gaps, and a name that's used twice is treated as two numbers, so it may have other values
 // too. A power up to the 64th is one step.
+//
+// With `:precise`, it works out each combination of one point or gap for each name exactly, and
+// only widens the results. That's never wider, but slower. The other efforts make no difference
+// here.
 pub fn NumberLine.evaluate<n>(
   self,
   formula: Formula,
   values: Map<Text, Uncertain<n>>,
+  effort: Effort = :quick,
 ) -> Uncertain<n> fails UnknownName {
   spec steps = formula.steps
   spec all_fit = every _, set in values { @fits(set) }
@@ -68,7 +73,8 @@ pub fn NumberLine.evaluate<n>(
     })
   }
 
-  results[results.size - 1]
+  ordinary = results[results.size - 1]
+  if effort == :precise { @tightened(ordinary, formula.steps, values) } else { ordinary }
 }
 
 fn NumberLine.value_of<n>(self, name: Str, values: Map<Text, Uncertain<n>>) -> Uncertain<n> {

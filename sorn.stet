@@ -6,6 +6,7 @@ part arithmetic
 part formulas
 part narrowing
 part solving
+part precision
 part meaning
 part proofs/arithmetic
 part proofs/narrowing
@@ -13,6 +14,7 @@ part proofs/powers
 
 import scan
 import ./core/cells { Cells, Run, highest_cell, zero }
+import ./core/combinations { Choices }
 import ./core/fraction
 import ./core/law { Law }
 import ./core/operation { Operation, max_cell }

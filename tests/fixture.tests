@@ -16,6 +16,22 @@ pub fn one_word() -> Fixture<1> {
 
 pub fn three_words() -> Fixture<3> { Fixture<3>(List.filled_by(20, i => ratio(i + 5, 4))) }
 
+// Its points are the whole numbers up to 512, with their negatives and reciprocals.
+pub fn whole_line() -> NumberLine<64> { NumberLine<64>(List.filled_by(511, i => Fraction(i + 2))) }
+
+// Reads sets such as "x: [1, 2]; y z: any", where y and z both have every number.
+pub fn read_values<n>(line: NumberLine<n>, inputs: Str) -> Map<Text, Uncertain<n>> {
+  var values = Map<Text, Uncertain<n>>()
+  for input in inputs.split(';') {
+    (names, some(set)) = input.cut(':') else continue
+    for name in names.words() {
+      values[name] = if set.trim() == "any" { line.everything() } else { line.read(set) }
+    }
+  }
+
+  values
+}
+
 pub fn fraction(value: Ratio) -> Fraction { Fraction(value.above, value.below) }
 
 fn open_end(value: Ratio) -> End {

@@ -89,6 +89,7 @@ type Use =
   | intersection_left
   | intersection_right
   | evaluate
+  | evaluate_precisely
   | narrow
 
 fn give(fixture: Fixture<1>, x: Uncertain<1>, use: Use) {
@@ -109,8 +110,9 @@ fn give(fixture: Fixture<1>, x: Uncertain<1>, use: Use) {
     :union_right => _ = line.union(own, x)
     :intersection_left => _ = line.intersection(x, own)
     :intersection_right => _ = line.intersection(own, x)
-    // These two do no arithmetic on x, which would notice the wrong line for them.
+    // These do no arithmetic on x, which would notice the wrong line for them.
     :evaluate => _ = line.evaluate(Formula.parse("x"), values)
+    :evaluate_precisely => _ = line.evaluate(Formula.parse("x"), values, :precise)
     :narrow => _ = line.narrow([Equation.parse("1 = 2"), Equation.parse("x = 3")], values)
   }
 }
@@ -129,6 +131,7 @@ test "a set from another line is never misread" {
     :intersection_left,
     :intersection_right,
     :evaluate,
+    :evaluate_precisely,
     :narrow,
   ]
 

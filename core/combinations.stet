@@ -1,0 +1,153 @@
+// Works out a formula exactly, for every combination of one cell for each name.
+//
+// A name that's used once takes its whole set in one go, which gives the same numbers. The others
+// are searched in blocks, with a run of cells for each. A block's result has those of all of its
+// combinations, and usually more. So a block is skipped if even that would add nothing, and is
+// otherwise halved until it's one combination.
+
+import ./cells { Run }
+import ./groups
+import ./points { Points }
+import ./reals { Reals, Union }
+import ./syntax { Step }
+
+// The cells that each name may pick.
+pub type Choices = Map<Text, List<Run>>
+
+type Block = Map<Text, Run>
+
+pub data Outcome { values: Reals, may_divide_by_zero: Bool = false }
+
+// Returns the results of all the combinations together, or none if one of them is too large.
+pub fn outcome(line: Points, steps: [Step], choices: Choices) -> Outcome? {
+  var search = Search { line, steps, choices, known: Map() }
+  for group in groups.of(steps) {
+    search.known[group[group.size - 1]] = try search.gather(group)
+  }
+
+  search.known[steps.size - 1]
+}
+
+// `known` has the outcome of the last step of each group that's done.
+type Search { line: read Points, steps: [Step], choices: read Choices, known: Map<Size, Outcome> }
+
+// Returns the results of all of a group's combinations, or none if one of them is too large.
+fn Search.gather(self, group: [Size]) -> Outcome? {
+  if group.size == 1 { return @work_out(group, Block()) }
+
+  var found = Union(), may_divide_by_zero = false
+  var blocks: List<Block> = [@first_block(group)]
+  while blocks.pop() is some(block) {
+    at_most = @work_out(group, block)
+    if at_most is some(bound)
+        and found.covers(bound.values)
+        and (may_divide_by_zero or not bound.may_divide_by_zero) {
+      continue
+    }
+
+    if @split(block, edit blocks) { continue }
+    exact = try at_most
+    if exact.may_divide_by_zero { may_divide_by_zero = true }
+    found.add(exact.values)
+  }
+
+  Outcome { values: found.finish(), may_divide_by_zero }
+}
+
+// Returns the block of every combination of a group's names.
+fn Search.first_block(self, group: [Size]) -> Block {
+  var block = Block()
+  for at in group {
+    if @steps[at] is :named(name) {
+      whole = Run { first: -@line.last_cell(), last: @line.last_cell() }
+      block[name] = span(@choices[name], whole) else panic("every name has a cell to pick")
+    }
+  }
+
+  block
+}
+
+// Halves the block's longest run, and adds both parts to `blocks`. Returns false if it's already
+// just one combination.
+fn Search.split(self, block: Block, edit blocks: List<Block>) -> Bool {
+  var longest: Str? = none, most = 0
+  for name, run in block {
+    if run.last - run.first > most {
+      longest = name
+      most = run.last - run.first
+    }
+  }
+
+  name = longest else return false
+  (low, high) = block[name].halves()
+  for half in [low, high] {
+    var part = copy block
+    part[name] = span(@choices[name], half) else continue
+    blocks.push(part)
+  }
+
+  true
+}
+
+// Returns the run from the lowest to the highest of these cells that are within another run.
+fn span(runs: [Run], within: Run) -> Run? {
+  var first = within.last + 1, last = within.first - 1
+  for run in runs {
+    if run.first <= within.last and run.last >= within.first {
+      first = min(first, max(run.first, within.first))
+      last = max(last, min(run.last, within.last))
+    }
+  }
+
+  if first <= last { Run { first, last } } else { none }
+}
+
+// Returns the outcome of a group's last step, or none if a step is too large.
+fn Search.work_out(self, group: [Size], block: Block) -> Outcome? {
+  var results = Map<Size, Outcome>()
+  for at in group {
+    Outcome { values, may_divide_by_zero } = try @take_step(at, block, results)
+    results[at] = Outcome { values: try values.fitted(), may_divide_by_zero }
+  }
+
+  results.swap_remove(group[group.size - 1])
+}
+
+fn Search.take_step(self, at: Size, block: Block, results: Map<Size, Outcome>) -> Outcome? {
+  match @steps[at] {
+    :constant(value) => Outcome { values: Reals.point(value) }
+    :named(name) if block.get(name) is some(run) => Outcome { values: Reals.of_runs(@line, [run]) }
+    :named(name) => Outcome { values: Reals.of_runs(@line, @choices[name]) }
+    :negate(x) => {
+      operand = @operand(x, at, results)
+      Outcome { values: operand.values.negated(), may_divide_by_zero: operand.may_divide_by_zero }
+    }
+    :power(x, exponent) => {
+      base = @operand(x, at, results)
+      values = try base.values.power(exponent)
+      Outcome { values, may_divide_by_zero: base.may_divide_by_zero }
+    }
+    :binary(operator, a, b) => {
+      (left, right) = (@operand(a, at, results), @operand(b, at, results))
+
+      // Only a power above 64 goes back for an earlier right operand, to multiply by its base
+      // again. Unless the holes are filled, each time would multiply the number of ranges too.
+      values = if b < a {
+        left.values.filled().apply(operator, right.values)
+      } else {
+        left.values.apply(operator, right.values)
+      }
+
+      may_divide_by_zero = left.may_divide_by_zero
+        or right.may_divide_by_zero
+        or (operator == :divide and right.values.has_zero())
+      Outcome { values, may_divide_by_zero }
+    }
+  }
+}
+
+fn Search.operand(self, x: Size, user: Size, results: Map<Size, Outcome>) -> read Outcome {
+  require x < user
+
+  results.get(x) else @known[x]
+}

@@ -1,0 +1,86 @@
+import sorn { Formula, Fraction, NumberLine, Range, Uncertain }
+import ./fixture { read_values, whole_line }
+
+fn precise<n>(line: NumberLine<n>, formula: Str, inputs: Str) -> Text {
+  line.text(line.evaluate(Formula.parse(formula), read_values(line, inputs), :precise))
+}
+
+fn on_whole_line(formula: Str, inputs: Str) -> Text { precise(whole_line(), formula, inputs) }
+
+test on_whole_line {
+  "a*b/(a+b)", "a: [95, 105]; b: [209, 231]"                 => "(64, 73)"
+  "1/(1/a + 1/b)", "a: [95, 105]; b: [209, 231]"             => "(65, 73)"
+  "a*b/(a+b)", "a b: [1, 512]"                               => "(1/4, 257)"
+  "100*(1+r)^30", "r: [1/50, 1/25]"                          => "(181, 325)"
+  "a*b/(a+b) + c*d/(c+d)", "a c: [90, 110]; b d: [198, 242]" => "(122, 153)"
+}
+
+test "twenty names are summed" {
+  names = List.filled_by(20, i => "x{i}")
+  expect on_whole_line(names.join(" + "), "{names.join(" ")}: [1, 20]") == "[20, 400]"
+}
+
+fn of_x(formula: Str, x: Str) -> Text { precise(NumberLine<1>.parse("2, 3"), formula, "x: {x}") }
+
+test of_x {
+  "x*1000/1000", "[1, 2) or 3"              => "[1, 2) or 3"
+  "(x+1000)-1000", "[1, 2) or 3"            => "[1, 2) or 3"
+  "(x-3/2)^2*4", "(1, 2)"                   => "[0, 1)"
+  "x-x", "1 or 3"                           => "0"
+  "x-x", "[1, 2]"                           => "(-1, 1)"
+  "1/(x*x+1)", "[-2, 2]"                    => "(0, 1]"
+  "1/(x-3/2)", "(1, 2)"                     => "(-inf, -2) or (2, inf) or division by zero"
+  "1/(1/(x-3/2))", "(1, 2)"                 => "(-1/2, 0) or (0, 1/2) or division by zero"
+  "1/(x*1000-2001)", "2"                    => "-1"
+  "1/(x*1000-2000)", "2"                    => "division by zero"
+  "x-x", "2 or division by zero"            => "0 or division by zero"
+  "x/0", "nothing"                          => "division by zero"
+  "x + 1/(1000-1001)", "nothing"            => "division by zero"
+  "1000-1001", "nothing"                    => "-1"
+  "x^64/x^63", "2"                          => "2"
+  "x^18446744073709551615", "2"             => "(3, inf)"
+  "((((((x^64)^64)^64)^64)^64)^64)^64", "2" => "(3, inf)"
+}
+
+expect precise(NumberLine<1>.parse("4/3, 2, 4"), "x*(1-x)", "x: [0, 1]") == "[0, 1/2)"
+
+test "the other efforts give the ordinary answer" {
+  line = whole_line()
+  (formula, values) = (Formula.parse("a*b/(a+b)"), read_values(line, "a: [95, 105]; b: [209, 231]"))
+  expect line.text(line.evaluate(formula, values)) == "(1, inf)"
+  expect line.text(line.evaluate(formula, values, each(:quick, :thorough))) == "(1, inf)"
+}
+
+test "a name with no set is refused, even beside an empty one" {
+  expect of_x("x + y", each("1", "nothing")) fails sorn.UnknownName { name: "y" }
+}
+
+test "nesting has no limit" {
+  expect of_x("{"-(".repeat(5_000)}x{")".repeat(5_000)} - x", "1 or 3") == "0"
+}
+
+test "ends of 8,192 bits are exact" {
+  most = "((x^64)^64*(x^63)^64*x^63)"
+  expect of_x("({most} + 1) - {most}", "2") == "1"
+  expect of_x("(1/{most}) * {most}", "2") == "1"
+}
+
+test "an end is as large as its lowest terms" {
+  expect of_x("(((x*1000/2000)^64)^64)^64", "2") == "1"
+}
+
+test "ends that are only large when two uses of a name differ are no obstacle" {
+  expect of_x("(((x/x)^64)^64)^64", "1 or 3") == "1"
+}
+
+test "a high power of scattered points doesn't multiply their number" {
+  line = whole_line()
+  x = line.cover(List.filled_by(512, i => Range.point(Fraction(i + 1))))
+  values: Map<Text, Uncertain<64>> = Map.of_pairs([("x", x)])
+  formula = Formula.parse("x^{each(127, 1_023, u64.max_value())}")
+  expect line.evaluate(formula, values, :precise) == line.evaluate(formula, values)
+}
+
+test "a power above 64 is worked out while its ends are small enough" {
+  expect on_whole_line("100*(1+r)^360", "r: [1/400, 1/300]") == "(245, 332)"
+}
