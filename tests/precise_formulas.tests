@@ -1,5 +1,8 @@
+import random
 import sorn { Formula, Fraction, NumberLine, Range, Uncertain }
-import ./fixture { read_values, whole_line }
+import ./combinations { Name, any_sets, any_tree, values_of }
+import ./fixture { Fixture, one_word, read_values, whole_line }
+import ./model { ratio }
 
 fn precise<n>(line: NumberLine<n>, formula: Str, inputs: Str) -> Text {
   line.text(line.evaluate(Formula.parse(formula), read_values(line, inputs), :precise))
@@ -83,4 +86,33 @@ test "a high power of scattered points doesn't multiply their number" {
 
 test "a power above 64 is worked out while its ends are small enough" {
   expect on_whole_line("100*(1+r)^360", "r: [1/400, 1/300]") == "(245, 332)"
+}
+
+test "a result has just what the model's combinations give" (seed: u64, is_fine: Bool) {
+  fixture = if is_fine { one_word() } else { Fixture<1>([ratio(2), ratio(3)]) }
+  line = fixture.line
+  var rng = random.new(seed)
+  for leaves in 1..=7 {
+    (tree, sets) = (any_tree(edit rng, leaves), any_sets(edit rng, fixture.pieces))
+    worked = combinations.combinations(sets).map(picks => tree.worked(picks)) catch _ { continue }
+    held = fixture.pieces.filter(cell => worked.any(one => one.pieces.any(x => x.overlaps(cell))))
+    flag = if worked.any(one => one.divides_by_zero) { "division by zero" } else { "nothing" }
+    expect line.evaluate(Formula.parse(tree.written()), values_of(fixture, sets), :precise)
+      == line.union(fixture.set(held), line.read(flag))
+  }
+}
+
+test "a high power keeps every true value, and is no wider than the ordinary one" (seed: u64) {
+  fixture = one_word()
+  line = fixture.line
+  var rng = random.new(seed)
+  sets = any_sets(edit rng, fixture.pieces)
+  values = values_of(fixture, sets)
+  exponent = 65 + rng.below([10, 200, 2_000][rng.below(3)])
+  formula = Formula.parse("x^{exponent} + y - y")
+  result = line.evaluate(formula, values, :precise)
+  expect line.intersection(result, line.evaluate(formula, values)) == result
+
+  powers = sets[Int(Name.x)].flat_map(x => x.powers(fixture.pieces, exponent))
+  expect line.intersection(result, fixture.set(powers)) == fixture.set(powers)
 }
