@@ -21,7 +21,7 @@ fn NumberLine.tightened<n>(
   var cells = Cells<n>.empty()
   for run in exact.values.runs(@points) { cells.add(run) }
 
-  // Only a power above 64 could give something that the ordinary result doesn't have.
+  // The ordinary result already has all of this. Starting from it lets that be proved.
   Uncertain {
     ..ordinary,
     cells: ordinary.cells.intersection(cells),

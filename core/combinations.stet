@@ -6,6 +6,7 @@
 // otherwise halved until it's one combination.
 
 import ./cells { Run }
+import ./exact { Exponent }
 import ./groups
 import ./points { Points }
 import ./reals { Reals, Union }
@@ -46,9 +47,9 @@ fn Search.gather(self, group: [Size]) -> Outcome? {
     }
 
     if @split(block, edit blocks) { continue }
-    exact = try at_most
-    if exact.may_divide_by_zero { may_divide_by_zero = true }
-    found.add(exact.values)
+    one = try at_most
+    if one.may_divide_by_zero { may_divide_by_zero = true }
+    found.add(one.values)
   }
 
   Outcome { values: found.finish(), may_divide_by_zero }
@@ -122,27 +123,36 @@ fn Search.take_step(self, at: Size, block: Block, results: Map<Size, Outcome>) -
       operand = @operand(x, at, results)
       Outcome { values: operand.values.negated(), may_divide_by_zero: operand.may_divide_by_zero }
     }
-    :power(x, exponent) => {
-      base = @operand(x, at, results)
-      values = try base.values.power(exponent)
-      Outcome { values, may_divide_by_zero: base.may_divide_by_zero }
-    }
+    :power(x, exponent) => @operand(x, at, results).power(exponent)
+
+    // Only a power above 64 goes back for an earlier right operand, to multiply by its base again.
+    // As a product, it would pair each range of the base with all the others every time.
+    :binary(:multiply, a, base) if base < a =>
+      @operand(base, at, results).power(try exponent_of(@steps, at, base))
     :binary(operator, a, b) => {
       (left, right) = (@operand(a, at, results), @operand(b, at, results))
-
-      // Only a power above 64 goes back for an earlier right operand, to multiply by its base
-      // again. Unless the holes are filled, each time would multiply the number of ranges too.
-      values = if b < a {
-        left.values.filled().apply(operator, right.values)
-      } else {
-        left.values.apply(operator, right.values)
-      }
-
+      values = left.values.apply(operator, right.values)
       may_divide_by_zero = left.may_divide_by_zero
         or right.may_divide_by_zero
         or (operator == :divide and right.values.has_zero())
       Outcome { values, may_divide_by_zero }
     }
+  }
+}
+
+fn Outcome.power(self, exponent: Exponent) -> Outcome? {
+  Outcome { values: try @values.power(exponent), may_divide_by_zero: @may_divide_by_zero }
+}
+
+// Returns the power of `base` that squaring and multiplying have reached at this step, or none if
+// it's too high.
+fn exponent_of(steps: [Step], at: Size, base: Size) -> Exponent? {
+  if at == base { return 1 }
+  match steps[at] {
+    :power(x, exponent) if x < at => Exponent.of((try exponent_of(steps, x, base)) * exponent)
+    :binary(:multiply, x, factor) if factor == base and max(x, base) < at =>
+      Exponent.of((try exponent_of(steps, x, base)) + 1)
+    else => panic("a high power only squares, and multiplies by its base")
   }
 }
 

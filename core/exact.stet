@@ -2,7 +2,6 @@
 
 import big { Integer }
 import ./fraction { Fraction }
-import ./powers { Exponent }
 
 // It's only put in lowest terms when it grows too large, so `compare` says whether two are equal.
 pub type Exact { above: Integer, below: Integer }
@@ -10,6 +9,9 @@ pub type Exact { above: Integer, below: Integer }
 // Ends of up to 8,192 bits have to be worked out. An equation is kept as the difference of its two
 // sides, which can need this many.
 const max_bits = 2 * 8_192 + 1
+
+// Only 0, 1 and -1 have higher powers that fit.
+pub type Exponent = Int where 1 <= it <= max_bits
 
 pub fn Exact.new(value: Fraction) -> Exact {
   Exact { above: Integer.from_int(value.numerator), below: Integer.from_int(value.denominator) }

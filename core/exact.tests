@@ -33,7 +33,7 @@ test "the difference of two ends of 8,192 bits fits" {
 }
 
 test "a power is worked out if it fits, and refused if it's far too large" {
-  exponent = each(1..=64)
+  exponent = each(1..=100)
   expect two_to_the((max_bits - 1) / exponent).power(exponent) is not none
   expect two_to_the(2 * max_bits / exponent).power(exponent) is none
 }

@@ -1,11 +1,10 @@
 // Unbroken ranges whose ends are exact, and needn't be points of any line.
 
 import ./cells { Run }
-import ./exact { Exact }
+import ./exact { Exact, Exponent }
 import ./fraction { Fraction }
 import ./law { Law }
 import ./points { Points }
-import ./powers { Exponent }
 import ./range { End, Range }
 
 pub data Bound { value: Exact, is_open: Bool }

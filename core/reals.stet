@@ -2,11 +2,11 @@
 // choice of its operands' values.
 
 import ./cells { Run }
+import ./exact { Exponent }
 import ./fraction { Fraction }
 import ./interval { Interval }
 import ./law { Law }
 import ./points { Points }
-import ./powers { Exponent }
 import ./range { Range }
 import ./syntax { Operator }
 
@@ -47,13 +47,6 @@ pub fn Reals.has_zero(self) -> Bool { @intervals.any(interval => interval.has_ze
 fn Reals.covers(self, interval: Interval) -> Bool {
   after = @intervals.partition_point(own => not interval.starts_before(own))
   after > 0 and @intervals[after - 1].covers(interval)
-}
-
-// Returns these numbers and all that are between them.
-pub fn Reals.filled(self) -> Reals {
-  var whole = @intervals.first() else return self
-  for interval in @intervals { whole.stretch(interval) }
-  Reals { intervals: [whole] }
 }
 
 // Returns the same set, or none if an end is too large to go on from.

@@ -42,8 +42,6 @@ test raised {
   "(-inf, -1]", 63  => "(-inf, -1]"
 }
 
-expect shown(set("(1, 2) or 4").filled()) == "(1, 4]" and shown(set("").filled()) == ""
-
 type Start = Int where 0 <= it <= 5
 
 test "a union is the same in any order, and only covers what it has" (parts: List<(Start, Bool)>) {

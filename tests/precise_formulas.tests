@@ -80,8 +80,11 @@ test "a high power of scattered points doesn't multiply their number" {
   line = whole_line()
   x = line.cover(List.filled_by(512, i => Range.point(Fraction(i + 1))))
   values: Map<Text, Uncertain<64>> = Map.of_pairs([("x", x)])
-  formula = Formula.parse("x^{each(127, 1_023, u64.max_value())}")
-  expect line.evaluate(formula, values, :precise) == line.evaluate(formula, values)
+  high = Formula.parse("x^{each(127, 1_023)}")
+  expect line.text(line.evaluate(high, values, :precise)) == "1 or (512, inf)"
+
+  huge = Formula.parse("x^{u64.max_value()}")
+  expect line.evaluate(huge, values, :precise) == line.evaluate(huge, values)
 }
 
 test "a power above 64 is worked out while its ends are small enough" {
@@ -108,11 +111,14 @@ test "a high power keeps every true value, and is no wider than the ordinary one
   var rng = random.new(seed)
   sets = any_sets(edit rng, fixture.pieces)
   values = values_of(fixture, sets)
-  exponent = 65 + rng.below([10, 200, 2_000][rng.below(3)])
+  exponent = 65 + rng.below([10, 200, 2_000, 6_000][rng.below(4)])
   formula = Formula.parse("x^{exponent} + y - y")
   result = line.evaluate(formula, values, :precise)
   expect line.intersection(result, line.evaluate(formula, values)) == result
 
   powers = sets[Int(Name.x)].flat_map(x => x.powers(fixture.pieces, exponent))
   expect line.intersection(result, fixture.set(powers)) == fixture.set(powers)
+  if exponent <= 2_000 {
+    expect line.evaluate(Formula.parse("x^{exponent}"), values, :precise) == fixture.set(powers)
+  }
 }
