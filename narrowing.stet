@@ -66,6 +66,7 @@ pub fn NumberLine.narrow<n>(
   every_step: List<Size> = List.filled_by(sets.size, at => at)
   is_possible = @propagate(system, edit sets, every_step, edit agenda, edit powers)
     and (effort == :quick or @try_each_cell(system, edit sets, edit powers))
+    and (effort != :precise or @narrow_precisely(equations, system, edit sets, edit powers))
   if not is_possible and not may_divide_by_zero { return none }
 
   prove only_shrank(start, sets) and @keeps_solutions(system.steps, start, sets)

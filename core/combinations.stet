@@ -5,7 +5,7 @@
 // combinations, and usually more. So a block is skipped if even that would add nothing, and is
 // otherwise halved until it's one combination.
 
-import ./cells { Run }
+import ./cells { Cells, Run }
 import ./exact { Exponent }
 import ./groups
 import ./points { Points }
@@ -21,16 +21,46 @@ pub data Outcome { values: Reals, may_divide_by_zero: Bool = false }
 
 // Returns the results of all the combinations together, or none if one of them is too large.
 pub fn outcome(line: Points, steps: [Step], choices: Choices) -> Outcome? {
-  var search = Search { line, steps, choices, known: Map() }
-  for group in groups.of(steps) {
-    search.known[group[group.size - 1]] = try search.gather(group)
+  (try Search(line, steps, choices, groups.of(steps))).known[steps.size - 1]
+}
+
+// Returns those of a name's cells that no combination picks whose result has zero. A combination
+// that's too large to work out might have.
+pub fn ruled_out<n>(
+  line: Points,
+  steps: [Step],
+  choices: Choices,
+  name: Str,
+  cells: Cells<n>,
+) -> Cells<n> {
+  var earlier = groups.of(steps, followed: name)
+  group = earlier.pop() else panic("a formula has a step")
+  search = Search(line, steps, choices, earlier) else return Cells<n>.empty()
+
+  var missing = cells
+  var blocks: List<Block> = [search.first_block(group)]
+  while blocks.pop() is some(block) {
+    picks = Cells<n>.of(block[name])
+    if missing.intersection(picks).is_empty() { continue }
+    if search.work_out(group, block) is some(bound) and not bound.values.has_zero() { continue }
+    if not search.split(block, edit blocks) { missing = missing.without(picks) }
   }
 
-  search.known[steps.size - 1]
+  missing
 }
 
 // `known` has the outcome of the last step of each group that's done.
 type Search { line: read Points, steps: [Step], choices: read Choices, known: Map<Size, Outcome> }
+
+// Works out these groups, or returns none if one of their combinations is too large.
+fn Search.new(line: Points, steps: [Step], choices: Choices, done: [List<Size>]) -> Search? {
+  var search = Search { line, steps, choices, known: Map() }
+  for group in done {
+    search.known[group[group.size - 1]] = try search.gather(group)
+  }
+
+  search
+}
 
 // Returns the results of all of a group's combinations, or none if one of them is too large.
 fn Search.gather(self, group: [Size]) -> Outcome? {

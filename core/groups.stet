@@ -9,11 +9,15 @@ import ./syntax { Step }
 
 // Each group lists its steps in order, and later groups only use the last one. Every use of a name
 // is in the same group, which for a name that's used once has no other step.
-pub fn of(steps: [Step]) -> List<List<Size>> {
+//
+// The `followed` name counts as being used again after the formula, so it's in the last group.
+pub fn of(steps: [Step], followed: Str? = none) -> List<List<Size>> {
   var uses = Map<Text, Run>()
   for at, step in steps {
     if step is :named(name) { uses.get_or_insert(name, Run.single(at)).last = at }
   }
+
+  if followed is some(name) { uses[name].last = steps.size }
 
   var groups = List<List<Size>>(), pending = List<Size>(), extents = List<Extent>()
   for at, step in steps {
@@ -31,6 +35,7 @@ pub fn of(steps: [Step]) -> List<List<Size>> {
     }
   }
 
+  if not pending.is_empty() { groups.push(pending) }
   groups
 }
 

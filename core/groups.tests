@@ -11,3 +11,5 @@ test grouped {
   "x * (a - a) * x" => "[[1, 2, 3], [0, 4, 5, 6]]"
   "x^65"            => "[[0], [1], [2], [3]]"
 }
+
+expect "{of(syntax.parse_formula("a*a + x - y"), "x")}" == "[[0, 1, 2], [5], [3, 4, 6]]"

@@ -25,8 +25,6 @@ pub fn Tree.written(self) -> Text {
   }
 }
 
-pub fn Tree.has_name(self, name: Name) -> Bool { @written().contains(name.name) }
-
 // A piece for each name. Those of the names that a formula doesn't use make no difference.
 pub type Combination = [Piece; 3]
 

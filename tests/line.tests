@@ -90,6 +90,7 @@ type Use =
   | intersection_right
   | evaluate
   | evaluate_precisely
+  | narrow_precisely
   | narrow
 
 fn give(fixture: Fixture<1>, x: Uncertain<1>, use: Use) {
@@ -113,6 +114,8 @@ fn give(fixture: Fixture<1>, x: Uncertain<1>, use: Use) {
     // These do no arithmetic on x, which would notice the wrong line for them.
     :evaluate => _ = line.evaluate(Formula.parse("x"), values)
     :evaluate_precisely => _ = line.evaluate(Formula.parse("x"), values, :precise)
+    :narrow_precisely =>
+      _ = line.narrow([Equation.parse("1 = 2"), Equation.parse("x = 3")], values, :precise)
     :narrow => _ = line.narrow([Equation.parse("1 = 2"), Equation.parse("x = 3")], values)
   }
 }
@@ -132,6 +135,7 @@ test "a set from another line is never misread" {
     :intersection_right,
     :evaluate,
     :evaluate_precisely,
+    :narrow_precisely,
     :narrow,
   ]
 

@@ -32,12 +32,12 @@ test on_wide_line {
   "x^18446744073709551615", "[-1, 1]" => "[-1, 1]"
 }
 
-// Returns what's left of x, which starts as every number. Both efforts have to leave the same.
+// Returns what's left of x, which starts as every number. Every effort has to leave the same.
 fn solved(chosen: Str, equation: Str) -> Text {
   line = NumberLine<1>.parse(chosen)
   values: Map<Text, Uncertain<1>> = Map.of_pairs([("x", line.everything())])
   answers = Effort.all.map(effort => line.narrow([Equation.parse(equation)], values, effort))
-  expect answers[0] == answers[1]
+  expect answers.all(answer => answer == answers[0])
   if answers[0] is some(answer) { line.text(answer["x"]) } else { "no solution" }
 }
 

@@ -1,0 +1,117 @@
+import random
+import sorn { Equation, NumberLine }
+import ./combinations { Name, TooLarge, Tree, any_sets, any_tree, values_of }
+import ./fixture { Fixture, one_word, read_values, whole_line }
+import ./model { Piece, ratio }
+
+// Equations are separated by semicolons.
+fn precise<n>(line: NumberLine<n>, equations: Str, inputs: Str) -> Text {
+  parsed = equations.split(';').map(text => Equation.parse(text))
+  answer = line.narrow(parsed, read_values(line, inputs), :precise) else return "no solution"
+  answer.map((name, x) => "{name}: {line.text(x)}").join("; ")
+}
+
+fn narrowed(equations: Str, inputs: Str) -> Text {
+  precise(NumberLine<1>.parse("2, 3"), equations, inputs)
+}
+
+test narrowed {
+  "1000*x^2 = 2000", "x: any"                              => "x: (-2, -1) or (1, 2)"
+  "x+1000 = y+1001; 1000*y = 2000", "x y: any"             => "x: 3; y: 2"
+  "1000*x = 2001", "x: 2"                                  => "no solution"
+  "1000*x = 2001", "x: 2 or division by zero"              => "x: division by zero"
+  "1000 = 1001", ""                                        => "no solution"
+  "1000 = 1000", "x: nothing"                              => "x: nothing"
+  "1/(1000-1000) = 1", ""                                  => "no solution"
+  "1000 = 1001; x = 1", "x y: 1 or division by zero"       => "x: division by zero; y: 1 or division by zero"
+  "1000*x/x = 1000", "x: 0 or 2"                           => "x: 2"
+  "1000*x = 1000*y", "x: 1 or 2; y: 2 or division by zero" => "x: 2 or division by zero; y: 2 or division by zero"
+  "x = x", "x: nothing"                                    => "no solution"
+  "x^18446744073709551615 = 1000", "x: any"                => "x: (1, inf)"
+}
+
+test "an exact product narrows to a point" {
+  expect precise(whole_line(), "100*b = 30000", "b: any") == "b: 300"
+}
+
+test "resistors in parallel are narrowed" {
+  expect precise(whole_line(), "a*b/(a+b) = 75", "a b: [1, 512]") == "a: (87, 512]; b: (87, 512]"
+}
+
+test "a name with no set is refused" {
+  expect narrowed("x = y", "x: 1") fails sorn.UnknownName { name: "y" }
+}
+
+test "an equation that's too large doesn't spoil the others" {
+  huge = each("y^18446744073709551615", "((y^64)^64)^64", "y + ((2^64)^64)^64")
+  expect narrowed("1000*x = 2000; {huge} = z", "x z: any; y: 3") == "x: 2; z: (3, inf); y: 3"
+}
+
+test "two sides of 8,192 bits are told apart" {
+  most = "((x^64)^64*(x^63)^64*x^63)"
+  expect narrowed("({most} + 1)/{most} = ({most} + 2)/({most} + 1)", "x: 2") == "no solution"
+}
+
+test "an irrational solution survives" {
+  // x is the square root of 2, y is one more, and z is the cube root of x + y.
+  equations = "1000*x*x = 2000; y*(x - 1) = 1; y + 999 = x + 1000; 100*z^3 = 100*(x + y)"
+  expect precise(whole_line(), equations, "x y z: (0, inf)") == "x: (1, 2); y: (2, 3); z: (1, 2)"
+}
+
+data Sides { left: Tree, right: Tree }
+
+fn Sides.written(self) -> Text { "{@left.written()} = {@right.written()}" }
+
+// Returns the pieces that are in a combination whose sides share a number, or none if there's none.
+fn Sides.supported(self, sets: [List<Piece>]) -> List<List<Piece>>? fails TooLarge {
+  var used = List.filled(3, List<Piece>())
+  for picks in combinations.combinations(sets) {
+    (left, right) = (@left.worked(picks).pieces, @right.worked(picks).pieces)
+    if left.any(a => right.any(b => a.overlaps(b))) {
+      for i, piece in picks { used[i].push_unique(piece) }
+    }
+  }
+
+  if used[0].is_empty() { none } else { used }
+}
+
+// Drops what thorough narrowing or the model rules out, until neither drops anything.
+fn expected(
+  fixture: Fixture<1>,
+  system: [Sides],
+  take sets: List<List<Piece>>,
+) -> List<List<Piece>>? {
+  line = fixture.line
+  equations = system.map(sides => Equation.parse(sides.written()))
+  loop {
+    size = sets.sum(set => set.size)
+    thorough = try line.narrow(equations, values_of(fixture, sets))
+    for i, name in Name.all {
+      sets[i].retain(x => not line.intersection(fixture.set([x]), thorough[name.name]).is_empty())
+    }
+
+    for sides in system { sets = try sides.supported(sets) }
+    if sets.sum(set => set.size) == size { return sets }
+  }
+}
+
+test "narrowing leaves just what neither thorough nor the model rules out" (
+  seed: u64,
+  is_fine: Bool,
+) {
+  fixture = if is_fine { one_word() } else { Fixture<1>([ratio(2), ratio(3)]) }
+  var rng = random.new(seed)
+  for count in [1, 1, 1, 2, 2, 3] {
+    var system = List<Sides>()
+    for _ in 0..count {
+      left = any_tree(edit rng, 1 + rng.below(4))
+      system.push(Sides { left, right: any_tree(edit rng, 1 + rng.below(2)) })
+    }
+
+    sets = any_sets(edit rng, fixture.pieces)
+    left = expected(fixture, system, sets) catch TooLarge(_) { continue }
+    equations = system.map(sides => Equation.parse(sides.written()))
+    expect fixture.line.narrow(equations, values_of(fixture, sets), :precise)
+      == left.map(pieces => values_of(fixture, pieces))
+  }
+}
