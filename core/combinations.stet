@@ -19,7 +19,8 @@ type Block = Map<Text, Run>
 
 pub data Outcome { values: Reals, may_divide_by_zero: Bool = false }
 
-// Returns the results of all the combinations together, or none if one of them is too large.
+// Returns the results of all the combinations together, or none if one of them is too large. They
+// may already be widened to the line.
 pub fn outcome(line: Points, steps: [Step], choices: Choices) -> Outcome? {
   (try Search(line, steps, choices, groups.of(steps))).known[steps.size - 1]
 }
@@ -66,6 +67,8 @@ fn Search.new(line: Points, steps: [Step], choices: Choices, done: [List<Size>])
 fn Search.gather(self, group: [Size]) -> Outcome? {
   if group.size == 1 { return @work_out(group, Block()) }
 
+  // Nothing goes on from the formula's last step, and whole cells let more blocks be skipped.
+  may_widen = group.last() == @steps.size - 1
   var found = Union(), may_divide_by_zero = false
   var blocks: List<Block> = [@first_block(group)]
   while blocks.pop() is some(block) {
@@ -79,7 +82,7 @@ fn Search.gather(self, group: [Size]) -> Outcome? {
     if @split(block, edit blocks) { continue }
     one = try at_most
     if one.may_divide_by_zero { may_divide_by_zero = true }
-    found.add(one.values)
+    found.add(if may_widen { Reals.of_runs(@line, one.values.runs(@line)) } else { one.values })
   }
 
   Outcome { values: found.finish(), may_divide_by_zero }
