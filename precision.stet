@@ -84,8 +84,8 @@ fn System.choices<n>(self, steps: [Step], sets: [Uncertain<n>]) -> Choices {
   choices
 }
 
-// Keeps the cells that are in some combination whose two sides share a number, which is when their
-// difference has zero. Returns false if there's no such combination.
+// Keeps the cells that are in some combination whose two sides share a number. Returns false if
+// there's no such combination.
 fn NumberLine.revise_precisely<n>(
   self,
   steps: [Step],
@@ -93,10 +93,7 @@ fn NumberLine.revise_precisely<n>(
   system: System,
   edit sets: [Uncertain<n>],
 ) -> Bool {
-  if choices.is_empty() {
-    difference = combinations.outcome(@points, steps, choices) else return true
-    return difference.values.has_zero()
-  }
+  if choices.is_empty() { return combinations.may_hold(@points, steps) }
 
   for name, _ in choices {
     at = system.named[name]

@@ -25,8 +25,16 @@ pub fn outcome(line: Points, steps: [Step], choices: Choices) -> Outcome? {
   (try Search(line, steps, choices, groups.of(steps))).known[steps.size - 1]
 }
 
-// Returns those of a name's cells that no combination picks whose result has zero. A combination
-// that's too large to work out might have.
+// False if the two sides of an equation with no names are sure to differ.
+pub fn may_hold(line: Points, steps: [Step]) -> Bool {
+  var earlier = groups.of(steps)
+  group = earlier.pop() else panic("an equation has a step")
+  choices = Choices()
+  search = Search(line, steps, choices, earlier) else return true
+  search.may_share_a_number(group, Block())
+}
+
+// Returns those of a name's cells that are in no combination whose two sides may share a number.
 pub fn ruled_out<n>(
   line: Points,
   steps: [Step],
@@ -35,7 +43,7 @@ pub fn ruled_out<n>(
   cells: Cells<n>,
 ) -> Cells<n> {
   var earlier = groups.of(steps, followed: name)
-  group = earlier.pop() else panic("a formula has a step")
+  group = earlier.pop() else panic("an equation has a step")
   search = Search(line, steps, choices, earlier) else return Cells<n>.empty()
 
   var missing = cells
@@ -43,7 +51,7 @@ pub fn ruled_out<n>(
   while blocks.pop() is some(block) {
     picks = Cells<n>.of(block[name])
     if missing.intersection(picks).is_empty() { continue }
-    if search.work_out(group, block) is some(bound) and not bound.values.has_zero() { continue }
+    if not search.may_share_a_number(group, block) { continue }
     if not search.split(block, edit blocks) { missing = missing.without(picks) }
   }
 
@@ -65,14 +73,14 @@ fn Search.new(line: Points, steps: [Step], choices: Choices, done: [List<Size>])
 
 // Returns the results of all of a group's combinations, or none if one of them is too large.
 fn Search.gather(self, group: [Size]) -> Outcome? {
-  if group.size == 1 { return @work_out(group, Block()) }
+  if group.size == 1 { return @last_result(group, Block()) }
 
   // Nothing goes on from the formula's last step, and whole cells let more blocks be skipped.
   may_widen = group.last() == @steps.size - 1
   var found = Union(), may_divide_by_zero = false
   var blocks: List<Block> = [@first_block(group)]
   while blocks.pop() is some(block) {
-    at_most = @work_out(group, block)
+    at_most = @last_result(group, block)
     if at_most is some(bound)
         and found.covers(bound.values)
         and (may_divide_by_zero or not bound.may_divide_by_zero) {
@@ -136,15 +144,28 @@ fn span(runs: [Run], within: Run) -> Run? {
   if first <= last { Run { first, last } } else { none }
 }
 
-// Returns the outcome of a group's last step, or none if a step is too large.
-fn Search.work_out(self, group: [Size], block: Block) -> Outcome? {
+fn Search.last_result(self, group: [Size], block: Block) -> Outcome? {
+  var results = try @work_out(group, block)
+  results.swap_remove(group[group.size - 1]) else panic("every step has a result")
+}
+
+// Takes an equation's last group. Sides that are too large to work out might share a number.
+fn Search.may_share_a_number(self, group: [Size], block: Block) -> Bool {
+  last = @steps.size - 1
+  :binary(:subtract, a, b) = @steps[last] else panic("an equation ends in its sides' difference")
+  results = @work_out(group[..group.size - 1], block) else return true
+  @operand(a, last, results).values.meets(@operand(b, last, results).values)
+}
+
+// Returns the outcome of each of these steps, or none if one is too large.
+fn Search.work_out(self, group: [Size], block: Block) -> Map<Size, Outcome>? {
   var results = Map<Size, Outcome>()
   for at in group {
     Outcome { values, may_divide_by_zero } = try @take_step(at, block, results)
     results[at] = Outcome { values: try values.fitted(), may_divide_by_zero }
   }
 
-  results.swap_remove(group[group.size - 1])
+  results
 }
 
 fn Search.take_step(self, at: Size, block: Block, results: Map<Size, Outcome>) -> Outcome? {

@@ -6,9 +6,8 @@ import ./fraction { Fraction }
 // It's only put in lowest terms when it grows too large, so `compare` says whether two are equal.
 pub type Exact { above: Integer, below: Integer }
 
-// Ends of up to 8,192 bits have to be worked out. An equation is kept as the difference of its two
-// sides, which can need this many.
-const max_bits = 2 * 8_192 + 1
+// The most that a numerator or a denominator may have, in lowest terms.
+const max_bits = 8_192
 
 // Only 0, 1 and -1 have higher powers that fit.
 pub type Exponent = Int where 1 <= it <= max_bits

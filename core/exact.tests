@@ -26,10 +26,10 @@ test "a number's size is judged in lowest terms" {
   expect (try minus_three.power(3)).compare(exact(-27)) == 0
 }
 
-test "the difference of two ends of 8,192 bits fits" {
+test "a number may have 8,192 bits above and below, and no more" {
   most = two_to_the(8_192).plus(exact(-1))
-  (a, b) = (most.plus(exact(-1)), most.plus(exact(-2)))
-  expect most.times(a.reciprocal()).plus(a.times(b.reciprocal())).fitted() is not none
+  expect most.times(most.plus(exact(-1)).reciprocal()).fitted() is not none
+  expect two_to_the(8_192).fitted() is none
 }
 
 test "a power is worked out if it fits, and refused if it's far too large" {

@@ -62,6 +62,14 @@ pub fn Interval.covers(self, other: Interval) -> Bool {
   is_as_far(@low, other.low, outward: -1) and is_as_far(@high, other.high, outward: 1)
 }
 
+// True if all of this interval is below all of `next`.
+pub fn Interval.is_below(self, next: Interval) -> Bool {
+  high = @high else return false
+  low = next.low else return false
+  side = high.value.compare(low.value)
+  side < 0 or (side == 0 and (high.is_open or low.is_open))
+}
+
 // True if some number is above all of this interval, and below all of `next`.
 pub fn Interval.stops_short_of(self, next: Interval) -> Bool {
   high = @high else return false

@@ -44,6 +44,10 @@ pub fn Reals.runs(self, line: Points) -> List<Run> {
 
 pub fn Reals.has_zero(self) -> Bool { @intervals.any(interval => interval.has_zero()) }
 
+pub fn Reals.meets(self, other: Reals) -> Bool {
+  @intervals.any(a => other.intervals.any(b => not a.is_below(b) and not b.is_below(a)))
+}
+
 fn Reals.covers(self, interval: Interval) -> Bool {
   after = @intervals.partition_point(own => not interval.starts_before(own))
   after > 0 and @intervals[after - 1].covers(interval)

@@ -42,6 +42,8 @@ test raised {
   "(-inf, -1]", 63  => "(-inf, -1]"
 }
 
+expect set("0 or [1, 2]").meets(set("[2, 3)")) and not set("0 or [1, 2)").meets(set("(0, 1) or 2"))
+
 type Start = Int where 0 <= it <= 5
 
 test "a union is the same in any order, and only covers what it has" (parts: List<(Start, Bool)>) {

@@ -80,10 +80,10 @@ test "a high power of scattered points doesn't multiply their number" {
   line = whole_line()
   x = line.cover(List.filled_by(512, i => Range.point(Fraction(i + 1))))
   values: Map<Text, Uncertain<64>> = Map.of_pairs([("x", x)])
-  high = Formula.parse("x^{each(127, 1_023)}")
+  high = Formula.parse("x^{each(127, 895)}")
   expect line.text(line.evaluate(high, values, :precise)) == "1 or (512, inf)"
 
-  huge = Formula.parse("x^{u64.max_value()}")
+  huge = Formula.parse("x^{each(1_023, u64.max_value())}")
   expect line.evaluate(huge, values, :precise) == line.evaluate(huge, values)
 }
 
