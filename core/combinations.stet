@@ -201,6 +201,8 @@ fn Outcome.power(self, exponent: Exponent) -> Outcome? {
 // Returns the power of `base` that squaring and multiplying have reached at this step, or none if
 // it's too high.
 fn exponent_of(steps: [Step], at: Size, base: Size) -> Exponent? {
+  decreases at
+
   if at == base { return 1 }
   match steps[at] {
     :power(x, exponent) if x < at => Exponent.of((try exponent_of(steps, x, base)) * exponent)

@@ -43,7 +43,7 @@ pub fn Exact.times(self, other: Exact) -> Exact {
 }
 
 // Returns none, without working it out, if it's sure to be too large.
-pub fn Exact.power(self, exponent: Exponent) -> Exact? {
+pub fn Exact.power(take self, exponent: Exponent) -> Exact? {
   base = try @within_bits(max_bits / exponent + 1)
   Exact { above: base.above.pow(exponent), below: base.below.pow(exponent) }
 }
