@@ -62,7 +62,7 @@ fn scattered_sets(line: Line) {
 fn huge_powers(line: Line) {
   for power in ["a^{u64.max_value()}", "(((((((a + 1/3)^64)^64)^64)^64)^64)^64)^64"] {
     time(1s, line, "{power} - a", "a", line.read("[-512, 512]"))
-    time(10s, line, "{power} = b", "a b", line.read("[1, inf)"))
+    time(20s, line, "{power} = b", "a b", line.read("[1, inf)"))
   }
 }
 

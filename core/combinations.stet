@@ -200,6 +200,7 @@ fn Outcome.power(self, exponent: Exponent) -> Outcome? {
 
 // Returns the power of `base` that squaring and multiplying have reached at this step, or none if
 // it's too high.
+// allow(deep-input): a power takes at most two steps for each of its 64 bits.
 fn exponent_of(steps: [Step], at: Size, base: Size) -> Exponent? {
   decreases at
 

@@ -17,11 +17,11 @@ spec fn lowest_power(line: Scale, cell: Int, k: Int) -> Int {
 
 spec fn highest_power(line: Scale, cell: Int, k: Int) -> Int { -lowest_power(line, -cell, k) }
 
-proof fn big_power_is_power(base: Int, k: Int) { claim big.power(base, k) == base.power(k) }
+pub proof fn big_power_is_power(base: Int, k: Int) { claim big.power(base, k) == base.power(k) }
 
 proof fn square_is_product(x: Rational) { claim x.power(2) == Law.multiplication.of(x, x) }
 
-proof fn power_keeps_order(x: Rational, y: Rational, k: Int) {
+pub proof fn power_keeps_order(x: Rational, y: Rational, k: Int) {
   require x.above > 0, y.above > 0, k >= 1, order(x, y) >= 0
   decreases k
   claim order(x.power(k), y.power(k)) == order(x, y)
