@@ -171,6 +171,31 @@ spec fn NumberLine.keeps_solutions<n>(
   }
 }
 
+spec fn NumberLine.keeps_solutions_of<n>(
+  self,
+  equations: [Equation],
+  system: System,
+  before: [Uncertain<n>],
+  after: [Uncertain<n>],
+) -> Bool {
+  every numbers: Numbers {
+    if is_solution(equations, numbers) and @has_values(before, system.steps, numbers) {
+      @has_values(after, system.steps, numbers)
+    }
+  }
+}
+
+spec fn NumberLine.has_no_solution<n>(
+  self,
+  equations: [Equation],
+  system: System,
+  sets: [Uncertain<n>],
+) -> Bool {
+  every numbers: Numbers {
+    not (is_solution(equations, numbers) and @has_values(sets, system.steps, numbers))
+  }
+}
+
 // True if none of the equations divides by zero, and the two sides of each are equal.
 spec fn is_solution(equations: [Equation], numbers: Numbers) -> Bool {
   every equation in equations {

@@ -69,7 +69,7 @@ pub fn NumberLine.narrow<n>(
     and (effort != :precise or @narrow_precisely(equations, system, edit sets, edit powers))
   if not is_possible and not may_divide_by_zero { return none }
 
-  prove only_shrank(start, sets) and @keeps_solutions(system.steps, start, sets)
+  prove only_shrank(start, sets) and @keeps_solutions_of(equations, system, start, sets)
   var narrowed = values
   for name, at in system.named {
     invariant are_narrower(narrowed, values)

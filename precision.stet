@@ -9,17 +9,49 @@ fn NumberLine.tightened<n>(
   steps: [Step],
   values: Map<Text, Uncertain<n>>,
 ) -> Uncertain<n> {
+  spec last = steps.size - 1
+
+  claim every numbers: Numbers {
+    if has_every_name(steps, numbers)
+        and @allows(values, numbers)
+        and @accounts_for(ordinary, true_value(steps, last, numbers)) {
+      @accounts_for(result, true_value(steps, last, numbers))
+    }
+  }
+
+  claim if ordinary.may_divide_by_zero and uses_flagged(steps, last, values) {
+    result.may_divide_by_zero
+  }
+
+  claim is_subset(result, ordinary)
+    and (ordinary.may_divide_by_zero or not result.may_divide_by_zero)
+
   var choices = Choices(), is_flagged = false
-  for step in steps {
+  for done, step in steps {
+    invariant every numbers: Numbers {
+      if has_every_name(steps, numbers) and @allows(values, numbers) {
+        combinations.allows(@points, choices, numbers)
+      }
+    }
+
+    invariant is_flagged or every at in 0..done { not uses_flagged(steps, at, values) }
+
     :named(name) = step else continue
     if values[name].is_empty() { return ordinary }
     if values[name].may_divide_by_zero { is_flagged = true }
-    choices[name] = values[name].cells.runs().list()
+    choices[name] = values[name].cells.run_list()
   }
 
   exact = combinations.outcome(@points, steps, choices) else return ordinary
   var cells = Cells<n>.empty()
-  for run in exact.values.runs(@points) { cells.add(run) }
+  runs = exact.values.runs(@points)
+  for done, run in runs {
+    invariant every cell: Int {
+      cells.holds(cell) == any earlier in runs[..done] { earlier.has(cell) }
+    }
+
+    cells.add(run)
+  }
 
   // The ordinary result already has all of this. Starting from it lets that be proved.
   Uncertain {
@@ -38,8 +70,15 @@ fn NumberLine.narrow_precisely<n>(
   edit sets: [Uncertain<n>],
   edit powers: Powers,
 ) -> Bool {
+  proved require powers.scale() == @points.positive()
+  claim only_shrank(old sets, sets) and @keeps_solutions_of(equations, system, old sets, sets)
+  claim result or @has_no_solution(equations, system, old sets)
+
   var tried = Map<Size, Choices>(), agenda = Agenda(sets.size)
   loop {
+    invariant powers.scale() == @points.positive()
+    invariant only_shrank(old sets, sets) and @keeps_solutions_of(equations, system, old sets, sets)
+
     before = copy sets
     if not @try_combinations(equations, system, edit sets, edit tried) { return false }
     if sets == before { return true }
@@ -60,10 +99,18 @@ fn NumberLine.try_combinations<n>(
   edit sets: [Uncertain<n>],
   edit tried: Map<Size, Choices>,
 ) -> Bool {
+  claim only_shrank(old sets, sets) and @keeps_solutions_of(equations, system, old sets, sets)
+  claim result or @has_no_solution(equations, system, old sets)
+
   loop {
+    invariant only_shrank(old sets, sets) and @keeps_solutions_of(equations, system, old sets, sets)
+
     var is_settled = true
     for index, equation in equations {
-      choices = system.choices(equation.steps, sets)
+      invariant only_shrank(old sets, sets)
+        and @keeps_solutions_of(equations, system, old sets, sets)
+
+      choices = @choices(equation.steps, system, sets)
       if tried.get(index) == choices { continue }
       if not @revise_precisely(equation.steps, choices, system, edit sets) { return false }
       tried[index] = choices
@@ -75,10 +122,18 @@ fn NumberLine.try_combinations<n>(
 }
 
 // Returns the cells that are left for each name in these steps.
-fn System.choices<n>(self, steps: [Step], sets: [Uncertain<n>]) -> Choices {
+fn NumberLine.choices<n>(self, steps: [Step], system: System, sets: [Uncertain<n>]) -> Choices {
+  claim every numbers: Numbers {
+    if @has_values(sets, system.steps, numbers) { combinations.allows(@points, result, numbers) }
+  }
+
   var choices = Choices()
   for step in steps {
-    if step is :named(name) { choices[name] = sets[@named[name]].cells.runs().list() }
+    invariant every numbers: Numbers {
+      if @has_values(sets, system.steps, numbers) { combinations.allows(@points, choices, numbers) }
+    }
+
+    if step is :named(name) { choices[name] = sets[system.named[name]].cells.run_list() }
   }
 
   choices
@@ -93,9 +148,27 @@ fn NumberLine.revise_precisely<n>(
   system: System,
   edit sets: [Uncertain<n>],
 ) -> Bool {
+  claim only_shrank(old sets, sets)
+  claim every numbers: Numbers {
+    if combinations.is_solved(steps, numbers)
+        and combinations.allows(@points, choices, numbers)
+        and @has_values(old sets, system.steps, numbers) {
+      result and @has_values(sets, system.steps, numbers)
+    }
+  }
+
   if choices.is_empty() { return combinations.may_hold(@points, steps) }
 
   for name, _ in choices {
+    invariant only_shrank(old sets, sets)
+    invariant every numbers: Numbers {
+      if combinations.is_solved(steps, numbers)
+          and combinations.allows(@points, choices, numbers)
+          and @has_values(old sets, system.steps, numbers) {
+        @has_values(sets, system.steps, numbers)
+      }
+    }
+
     at = system.named[name]
     ruled_out = combinations.ruled_out(@points, steps, choices, name, sets[at].cells)
     sets[at].cells = sets[at].cells.without(ruled_out)

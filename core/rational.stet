@@ -109,6 +109,31 @@ pub proof fn power_is_product(x: Rational, exponent: Int) {
   claim x.power(exponent) == if exponent == 1 { x } else { x.power(exponent - 1).times(x) }
 }
 
+pub proof fn power_of_power(x: Rational, inner: Int, outer: Int) {
+  require inner >= 1, outer >= 1
+  decreases outer
+  claim x.power(inner).power(outer) == x.power(inner * outer)
+
+  power_is_product(x.power(inner), outer)
+  if outer > 1 {
+    power_of_power(x, inner, outer - 1)
+    product_of_powers(x, inner * (outer - 1), inner)
+  }
+}
+
+proof fn product_of_powers(x: Rational, a: Int, b: Int) {
+  require a >= 1, b >= 1
+  decreases b
+  claim x.power(a).times(x.power(b)) == x.power(a + b)
+
+  power_is_product(x, b)
+  power_is_product(x, a + b)
+  if b > 1 {
+    product_of_powers(x, a, b - 1)
+    prove x.power(a).times(x.power(b - 1).times(x)) == x.power(a).times(x.power(b - 1)).times(x)
+  }
+}
+
 pub proof fn power_of_negative(x: Rational, exponent: Int) {
   require exponent >= 1
   decreases exponent

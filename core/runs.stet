@@ -9,6 +9,24 @@ pub inline fn Cells.runs<n>(self) -> Runs {
   Runs { edges: Edges { words: @words, unread: 0, pending: 0, carry: 0, next_bit: proof_only(0) } }
 }
 
+pub fn Cells.run_list<n>(self) -> List<Run> {
+  claim every cell: Int {
+    @holds(cell) == any run in result { run.has(cell) }
+  }
+
+  var runs = List<Run>()
+  for run in @runs() {
+    invariant _rest.reads(self)
+    invariant every cell: Int {
+      (@holds(cell) and cell < _rest.next_cell()) == any earlier in runs { earlier.has(cell) }
+    }
+
+    runs.push(run)
+  }
+
+  runs
+}
+
 pub fn Cells.run_count<n>(self) -> Int {
   var edges = 0, carry: u64 = 0
   for word in @words {
