@@ -158,10 +158,6 @@ fn Search.first_block(self, group: [Size]) -> Block {
 
   var block = Block()
   for at in group {
-    invariant every numbers: Numbers {
-      if allows(@line, @choices, numbers) { is_in(@line, block, numbers) }
-    }
-
     if @steps[at] is :named(name) {
       whole = Run { first: -@line.last_cell(), last: @line.last_cell() }
       block[name] = span(@choices[name], whole) else panic("every name has a cell to pick")
@@ -222,13 +218,7 @@ fn span(runs: [Run], within: Run) -> Run? {
   }
 
   var first = within.last + 1, last = within.first - 1
-  for done, run in runs {
-    invariant every cell: Int {
-      if within.has(cell) and (any earlier in runs[..done] { earlier.has(cell) }) {
-        first <= cell <= last
-      }
-    }
-
+  for run in runs {
     if run.first <= within.last and run.last >= within.first {
       first = min(first, max(run.first, within.first))
       last = max(last, min(run.last, within.last))
@@ -275,12 +265,6 @@ fn Search.work_out(self, group: [Size], block: Block) -> Map<Size, Outcome>? {
 
   var results = Map<Size, Outcome>()
   for at in group {
-    invariant every numbers: Numbers {
-      if allows(@line, @choices, numbers) and is_in(@line, block, numbers) {
-        are_right(@steps, results, numbers)
-      }
-    }
-
     Outcome { values, may_divide_by_zero } = try @take_step(at, block, results)
     results[at] = Outcome { values: try values.fitted(), may_divide_by_zero }
   }

@@ -80,10 +80,6 @@ pub fn Exact.power(take self, exponent: Exponent) -> Exact? {
   proof powers.big_power_is_power(base.above.value(), exponent)
   proof powers.big_power_is_power(base.below.value(), exponent)
   proof powers_keep_order(base.value(), exponent)
-  prove base.value().power(exponent) == Rational {
-    above: base.above.value().power(exponent),
-    below: base.below.value().power(exponent),
-  }
 
   Exact { above: base.above.pow(exponent), below: base.below.pow(exponent) }
 }
@@ -96,11 +92,9 @@ proof fn powers_keep_order(base: Rational, exponent: Int) {
     }
   } by {
     if base.above > 0 {
-      if order(x, base) >= 0 {
-        powers.power_keeps_order(x, base, exponent)
-      } else {
-        powers.power_keeps_order(base, x, exponent)
-      }
+      // The lemma takes the larger number first.
+      (high, low) = if order(x, base) >= 0 { (x, base) } else { (base, x) }
+      powers.power_keeps_order(high, low, exponent)
     }
   }
 }
@@ -125,9 +119,6 @@ fn Exact.within_bits(take self, limit: Int) -> Exact? {
   divisor = @above.magnitude.gcd(@below.magnitude).to_integer()
   reduced = Exact { above: quotient(@above, divisor), below: quotient(@below, divisor) }
   prove order(reduced.value(), @value()) == 0
-  prove every x: Rational { order(x, reduced.value()) == order(x, @value()) } by {
-    rational.order_chains(x, reduced.value(), @value())
-  }
 
   if reduced.bits() <= limit { reduced } else { none }
 }

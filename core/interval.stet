@@ -104,11 +104,6 @@ fn is_as_far(a: Bound?, b: Bound?, outward: Int) -> Bool {
     } else {
       lets_in(b, x, outward) or not lets_in(a, x, outward)
     }
-  } by {
-    if a is some(p) and b is some(q) {
-      rational.order_chains(x, q.value.value(), p.value.value())
-      rational.order_chains(x, p.value.value(), q.value.value())
-    }
   }
 
   outer = a else return true

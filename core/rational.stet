@@ -114,7 +114,6 @@ pub proof fn power_of_power(x: Rational, inner: Int, outer: Int) {
   decreases outer
   claim x.power(inner).power(outer) == x.power(inner * outer)
 
-  power_is_product(x.power(inner), outer)
   if outer > 1 {
     power_of_power(x, inner, outer - 1)
     product_of_powers(x, inner * (outer - 1), inner)
@@ -128,10 +127,7 @@ proof fn product_of_powers(x: Rational, a: Int, b: Int) {
 
   power_is_product(x, b)
   power_is_product(x, a + b)
-  if b > 1 {
-    product_of_powers(x, a, b - 1)
-    prove x.power(a).times(x.power(b - 1).times(x)) == x.power(a).times(x.power(b - 1)).times(x)
-  }
+  if b > 1 { product_of_powers(x, a, b - 1) }
 }
 
 pub proof fn power_of_negative(x: Rational, exponent: Int) {

@@ -110,14 +110,7 @@ pub fn Reals.fitted(take self) -> Reals? {
   }
 
   var intervals = List<Interval>()
-  for done, interval in take @intervals {
-    invariant every x: Rational {
-      if any_has((old @intervals)[..done], x) { any_has(intervals, x) }
-    }
-
-    intervals.push(try interval.fitted())
-  }
-
+  for interval in take @intervals { intervals.push(try interval.fitted()) }
   Reals { intervals }
 }
 
@@ -176,12 +169,6 @@ fn combine(law: Law, lefts: [Interval], rights: [Interval]) -> Reals {
 
   var results = Union()
   for row, left in lefts {
-    invariant every x: Rational {
-      every y: Rational {
-        if any_has(lefts[..row], x) and any_has(rights, y) { results.has(law.of(x, y)) }
-      }
-    }
-
     for column, right in rights {
       invariant every x: Rational {
         every y: Rational {
@@ -209,7 +196,6 @@ fn Reals.times(self, other: Reals) -> Reals {
     }
   } by {
     rational.product_of_negatives(x, y)
-    unfold Law.multiplication.of(x.abs(), y.abs())
     prove x.times(y).abs() == Law.multiplication.of(x.abs(), y.abs()) or x.times(y).above == 0
   }
 
@@ -271,15 +257,7 @@ fn Reals.positive_powers(self, exponent: Exponent) -> Reals? {
   }
 
   var intervals = List<Interval>()
-  bases = @positive()
-  for done, base in bases {
-    invariant every x: Rational {
-      if any_has(bases[..done], x) { any_has(intervals, x.power(exponent)) }
-    }
-
-    intervals.push(try base.power(exponent))
-  }
-
+  for base in @positive() { intervals.push(try base.power(exponent)) }
   Reals { intervals }
 }
 
@@ -296,13 +274,7 @@ pub fn Union.add(edit self, take set: Reals) {
     if (old self).has(x) or (old set).has(x) { @has(x) }
   }
 
-  for done, interval in take set.intervals {
-    invariant every x: Rational {
-      if (old self).has(x) or any_has((old set).intervals[..done], x) { @has(x) }
-    }
-
-    @add_interval(interval)
-  }
+  for interval in take set.intervals { @add_interval(interval) }
 }
 
 fn Union.add_interval(edit self, take interval: Interval) {

@@ -34,13 +34,11 @@ pub spec fn is_solved(steps: [Step], numbers: Numbers) -> Bool {
 spec fn raised(base: Rational?, exponent: Int) -> Rational? { (try base).power(exponent) }
 
 proof fn powers_build_up() {
-  claim every x: Rational { x.power(1) == x } by { rational.power_is_product(x, 1) }
+  claim every x: Rational { x.power(1) == x }
   claim every x: Rational {
     every k: Int {
       if k >= 1 { x.power(k).times(x) == x.power(k + 1) }
     }
-  } by {
-    rational.power_is_product(x, k + 1)
   }
 
   claim every x: Rational {

@@ -32,17 +32,10 @@ proof fn results_are_within(
   require a.has(x), b.has(y)
   claim results.has(rule.of(x, y))
 
-  unfold a.has(x)
   unfold b.has(y)
   members_are_positive(a, x)
-  members_are_positive(b, y)
   if a.low is some(p) and b.low is some(q) {
-    if rule.covers(q.value.value()) {
-      law.rises(rule, x, y, p.value.value(), q.value.value())
-    } else {
-      unfold rule.of(p.value.value(), q.value.value())
-      unfold order(rule.of(x, y), rule.of(p.value.value(), q.value.value()))
-    }
+    if rule.covers(q.value.value()) { law.rises(rule, x, y, p.value.value(), q.value.value()) }
   }
 
   if a.high is some(p) and b.high is some(q) {
