@@ -57,4 +57,13 @@ fn main() {
   values["x"] = line.read("-1/16384 or 1/4 or [2, 3] or 16384")
   powers = line.evaluate(Formula.parse("x^7"), values)
   check("x^7", line.text(powers), "(-1/16384, 0) or 1/16384 or [128, 2187] or (16384, inf)")
+
+  values["x"] = line.read("[1, 16384]")
+  values["y"] = values["x"]
+  parallel = line.evaluate(Formula.parse("x*y/(x+y)"), values, :precise)
+  check("x*y/(x+y)", line.text(parallel), "(1/4, 8193)")
+
+  values["x"] = line.read("[16000, 16384]")
+  exact = line.narrow([Equation.parse("100*x = 1638300")], values, :precise) else panic("no x")
+  check("100*x = 1638300", line.text(exact["x"]), "16383")
 }
