@@ -35,7 +35,8 @@ below in lowest terms. The others always do, and a huge power never hangs or run
 - Narrowing removes values that make an equation divide by zero, and raises no flag for them.
 - Narrowing has no limit on its work, and `:thorough` is the default. Nor has precise evaluation.
 - `evaluate` gives the ordinary answer for both `:quick` and `:thorough`. It does for `:precise` too
-  if a name in the formula has an empty set, or a combination is too large to work out.
+  if a name in the formula has an empty set, or a combination is too large to work out. That's one
+  with an end of more than 8,192 bits, or a power above the 8,192nd. Other powers above 64 are exact.
 - Precise narrowing counts a combination that's too large to work out as a possible solution.
 - A range that holds no number, such as [2, 1] or (1, 1), is refused.
 - In a list of fractions every comma separates two, so "1,000" is 1 and 0. A number that's written

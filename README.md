@@ -40,8 +40,9 @@ The n in `NumberLine<n>` is how many 64-bit words a set takes. It has room for 8
 | See whether any step may have divided by zero | `x.may_divide_by_zero` |
 | Work out a formula | `line.evaluate(Formula.parse("1 / (x^2 - y)"), values)` |
 | Narrow the inputs of equations | `line.narrow(equations, values)`, whose answers are listed below |
+| Do either without widening each step | Pass `:precise` as a third argument |
 
-One operation returns only the cells that hold a true result. A formula of several steps may return more, since each step is widened, and a name that's used twice counts as two numbers. In the same way, narrowing never removes a solution, but what it leaves needn't be one. It tries each cell of each name by itself, unless you pass `:quick` as a third argument.
+One operation returns only the cells that hold a true result. Without `:precise`, a formula of several steps may return more, since each step is widened, and a name that's used twice counts as two numbers. In the same way, narrowing never removes a solution, but what it leaves needn't be one. It tries each cell of each name by itself, unless you pass `:quick` as a third argument.
 
 A power from 1 to 64 is one operation on the set of its base, which is worked out and widened first. For x in [-1, 2], `x^3` gives [-1, 8], while `x*x*x` gives [-4, 8]. It's as tight backward, so narrowing `x^3 = y` keeps just the cells of x that hold a number whose cube is in y's set, even an irrational one. A power above 64 takes several steps of squaring and multiplying, so it misses nothing but may be wider.
 
@@ -54,6 +55,50 @@ If any name in the equations is flagged, `narrow` flags all of them, even when t
 | `some(narrowed)`, and x isn't empty | Any solutions are in these sets. `narrowed["x"].may_divide_by_zero` says whether a name in the equations was flagged. |
 
 A fraction's two parts have to fit in 63 bits, and a line can have up to 16,383 fractions. Anything larger is refused, and never rounded.
+
+## The precise effort
+Choose `:precise` when an answer is too wide to use. That happens when a name is used twice, or when a step or a written number goes beyond the line's last point or falls in a wide gap. Two resistors in parallel have both troubles:
+
+```stet
+// The exact points are the whole numbers up to 512.
+line = NumberLine<64>(List.filled_by(511, i => Fraction(i + 2)))
+var ohms = Map<Text, Uncertain<64>>()
+ohms["a"] = line.read("[95, 105]")
+ohms["b"] = line.read("[209, 231]")
+
+parallel = Formula.parse("a*b/(a+b)")
+Console.print(line.text(line.evaluate(parallel, ohms)))            // (1, inf)
+Console.print(line.text(line.evaluate(parallel, ohms, :precise)))  // (64, 73)
+```
+
+A *combination* picks one cell from each name's set, and every use of that name gets the same pick. The precise effort works each combination out exactly, in fractions that may outgrow 63 bits, and only widens the results.
+- **`evaluate`** returns just the cells that hold a number from some combination's result. It's flagged just when a name in the formula is, or some combination divides by something that holds zero. If a name's set is empty, or the effort is `:quick` or `:thorough`, you get the ordinary answer.
+- **`narrow`** does all that `:thorough` does. It also keeps a cell only if each equation with that name has a combination that picks it, whose two sides share a number. So on that line `100*b = 30000` leaves just 300, where `:thorough` leaves (5, inf).
+
+If no name is used twice, every cell of a result holds a true value. But two uses of one gap still count as two numbers from it, which is why the resistors give (64, 73) when the truth is from 65.3 to 72.2. Written as `1/(1/a + 1/b)`, they give (65, 73), and sooner.
+
+A step is too large if one of its ends has more than 8,192 bits above or below, in lowest terms, or if it's a power above the 8,192nd. Then `evaluate` gives the ordinary answer, and `narrow` takes that combination for a possible solution.
+
+### What it costs
+A step takes a microsecond or two, where an ordinary one takes a fraction of that. A name that's used once is taken whole. Those that repeat are searched cell by cell, skipping any stretch that can't change the answer, and only in the part of the formula that has their uses. These times are on the resistors' line, and most are from bench/precise.stet:
+
+| Formula or equation | Sets | Time |
+|-|-|-:|
+| Twenty names, each used once | One range each | 0.1 ms |
+| `a*b/(a+b) + c*d/(c+d)` | `[419, 512]` | 20 ms |
+| `a*b/(a+b)` | `[1, 512]` | 20 ms |
+| `a*b/(a+b) = 75` | The same | 0.2 s |
+| `a*b*c/(a*b + b*c + a*c)` | The same | 0.5 s |
+| `a*b*c/(a*b + b*c + a*c) = 33` | The same | 10 s |
+| `a*b/(a+b)` | The whole numbers from 1 to 512 | 0.5 s |
+| `a + b = c` | The same | 0.6 s |
+
+There's no limit on the work, and it's slow in these cases:
+- **Several names repeat in the same part of a formula.** At worst, the time grows with the product of their numbers of cells. Four resistors in parallel, written as one fraction, take 4 s in `[419, 512]`, and far longer in `[1, 512]`.
+- **Sets are scattered.** A step combines every range of one operand with every range of the other, and exact results seldom join up. A product of several such names can take minutes, and gigabytes.
+- **`:thorough` is slow already,** as described below, since precise narrowing runs it at least once.
+
+For those, write the formula so that fewer names repeat, or use a coarser line.
 
 ## Speed
 There are two tables, for sums and for products. They only have entries for points, and only for one in four pairs of those, since the rest follow by swapping, negating or inverting. An operation looks up two entries for each pair of ranges, and adds the bits between them to its result as a mask. These times are from bench/main.stet, on one x86-64 core:
@@ -88,9 +133,10 @@ These hold whatever fractions you choose. meaning.stet and core/scale.stet defin
 - **One step for a power is exact, forward and backward.** For `square` and each power up to the 64th, the result has just the cells that hold a power of a number in the base's set, and keeps its flag. The roots are just the cells that hold a number whose power is in the given set. That number may be irrational, so the claims speak of two rational numbers in one cell, whose powers are in the result's cell or on either side of it. That a formula's power becomes this one step, and that `evaluate` and `narrow` add nothing to it, is only tested.
 - **Sets go in and come out right.** `cover` and `number` give just the cells that hold some of their numbers, the ranges from `ranges` hold just the set's numbers, and `contains` agrees with them.
 - **Division by zero is flagged.** Each call in the Calculate row flags its result exactly when an operand was flagged, or it divides by a set that has zero.
-- **`evaluate` misses nothing.** For any numbers from the names' sets, its result has the formula's value, or is flagged if that divides by zero. It keeps the flag of any name that the value depends on.
-- **`narrow` loses no solution, and adds no value,** with either effort. It only returns none if there's no solution. Otherwise every name comes back, and those that aren't in the equations are unchanged.
+- **`evaluate` misses nothing,** with any effort. For any numbers from the names' sets, its result has the formula's value, or is flagged if that divides by zero. It keeps the flag of any name that the value depends on.
+- **`narrow` loses no solution, and adds no value,** with any effort. It only returns none if there's no solution. Otherwise every name comes back, and those that aren't in the equations are unchanged.
 - **`narrow` loses no flag.** If a name in the equations is flagged, it never returns none, and all of their names come back flagged. If none is, none comes back flagged.
+- **The precise work only takes away.** It adds no cell or flag to the result that it's given, and no cell to the sets that it's given to narrow. That those are the ordinary answer and thorough's is only tested.
 - `evaluate` and `narrow` only fail for a name that has no set.
 - Fractions stay in lowest terms, their sums and products never overflow, and `checked_div` is exact whenever it returns a quotient.
 
@@ -107,9 +153,11 @@ The compiler also checks that `add`, `multiply` and `divide` don't allocate, as 
 - **Reading and writing text.** Generated formulas are compared with their exact values, generated powers with their exponents, and generated sets and fractions have to read back. There are examples too.
 - **That narrowing removes anything.** For one operation, it has to leave just what a plain model does. That includes sets of dozens of ranges. Trying each cell has to leave just what a plain loop over `:quick` does.
 - **That a flagged answer is empty just when it would otherwise be none.** Generated equations are narrowed with and without their flags, and have to leave the same values.
+- **That a precise answer is as tight as described,** in its cells and its flag. Generated formulas and systems of equations are compared with a model that lists every combination. Precise powers up to the 2,000th are compared with a model too, and there are examples with ends of 8,192 bits.
+- **How long the precise effort takes.** test/precise_time.sh runs bench/precise.stet, which limits the time for the resistors, twenty names, scattered sets and huge powers.
 - **How long narrowing takes.** test/narrowing_time.sh runs bench/narrowing.stet, which limits the time for drawn equations in three scattered names, for thousands of unrelated equations, and for some with powers.
 - **Powers in formulas and equations.** Each power and root up to the 64th, of every cell of five lines, is compared with the model, as are those of generated sets. Higher powers have to miss nothing, and be no wider than squaring and multiplying.
-- **Irrational solutions.** Besides those roots, a planted irrational solution of four equations has to survive narrowing.
+- **Irrational solutions.** Besides those roots, a planted irrational solution of four equations has to survive narrowing, with each effort.
 - That `ranges` lists the ranges in order, and joins those that touch.
 - That a formula isn't widened or flagged more than its steps need, that only lines which are too large are refused, and that `checked_div` only refuses what doesn't fit.
 
@@ -117,3 +165,5 @@ The tests also check the proved rules another way. The four operations are compa
 
 ### Checked at run time
 That a set belongs to the line is checked whenever it's used, by a 64-bit fingerprint of the line's points. A test gives another line's set to each call.
+
+When the precise effort puts a large fraction in lowest terms, it checks that the common divisor leaves no remainder, since the big package doesn't prove its `gcd`.
