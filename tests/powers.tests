@@ -187,6 +187,14 @@ test "no power is wider than squaring and multiplying" (
   shapes: [Shape; 2],
   effort: Effort,
 ) {
+  expect_no_wider(exponents, shapes, effort)
+}
+
+test "a precise power that's just too large is no wider than thorough squaring and multiplying" {
+  expect_no_wider((134, 1), [[(0, 0), (24, 2), (107, 5)], [(134, 6), (25, 0)]], :precise)
+}
+
+fn expect_no_wider(exponents: (HighExponent, AnyExponent), shapes: [Shape; 2], effort: Effort) {
   for fixture in hard_lines() {
     line = fixture.line
     values = named(fixture.set(fixture.pick(shapes[0])), fixture.set(fixture.pick(shapes[1])))
@@ -195,7 +203,10 @@ test "no power is wider than squaring and multiplying" (
       expect line.union(power(line, values["x"], exponent), widest) == widest
 
       answer = line.narrow([Equation.parse("x^{exponent} = y")], values, effort) else continue
-      limits = line.narrow([Equation.parse("{by_squaring(exponent)} = y")], values, effort)
+
+      // Beyond this power, a point of 63 bits may be too large for the precise effort.
+      limit: Effort = if effort == :precise and exponent > 8_192 / 63 { :thorough } else { effort }
+      limits = line.narrow([Equation.parse("{by_squaring(exponent)} = y")], values, limit)
         else panic("squaring and multiplying ruled out more")
       expect answer.all((name, set) => line.union(set, limits[name]) == limits[name])
     }
