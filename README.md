@@ -94,9 +94,9 @@ A step takes a microsecond or two, where an ordinary one takes a fraction of tha
 | `a + b = c` | The same | 0.6 s |
 
 There's no limit on the work, and it's slow in these cases:
-- **Several names repeat in the same part of a formula.** At worst, the time grows with the product of their numbers of cells. Four resistors in parallel, written as one fraction, take 4 s in `[419, 512]`, and far longer in `[1, 512]`.
+- **Several names repeat in the same part of a formula.** At worst, the time grows with the product of their numbers of cells. Four resistors in parallel, written as one fraction, take 4 s in `[419, 512]`, and a minute in `[1, 512]`.
 - **Sets are scattered.** A step combines every range of one operand with every range of the other, and exact results seldom join up. A product of several such names can take minutes, and gigabytes.
-- **`:thorough` is slow already,** as described below, since precise narrowing runs it at least once.
+- **`:thorough` is slow already,** as described below, since precise narrowing runs it at least once. On the largest line, `a*b/(a+b) = 75` in `[1, 16384]` takes 90 s with either, while evaluating that formula takes under a second.
 
 For those, write the formula so that fewer names repeat, or use a coarser line.
 
