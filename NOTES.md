@@ -1,7 +1,10 @@
 # Notes
 
 ## Open questions about the spec
-None.
+- The ticket for decimals says that a number is rounded, but not which way, or what bracket it then
+  gets. Rounding to the nearest would lose true results, so it's done as rule 10 says.
+- Should ranges that only touch in decimals be joined? The ticket joins those that share a number,
+  so these stay apart: with 0 places, `1 or [4/3, 5/3]` is `1 or (1, 2)`, and not `[1, 2)`.
 
 ## Rules that must always hold
 1. Every possible true result is in the set that comes back.
@@ -24,6 +27,9 @@ None.
 9. Precise narrowing keeps a point or gap only if each equation with that name has a combination
    that picks it, from the sets that are returned, and whose two sides share a number. An equation
    with no such combination has no solution, even if it has no names.
+10. A set's text in decimals holds every number of the set. An end that fits in the places is written
+    exactly, however large it is, and keeps its bracket. Any other end moves outward to the next
+    number that fits, and is open there, so the point 1/3 is `(0.33, 0.34)`.
 
 Rules 8 and 9 needn't hold where a power is above 64, or an end has more than 8,192 bits above or
 below in lowest terms. The others always do, and a huge power never hangs or runs out of memory.
@@ -48,3 +54,7 @@ below in lowest terms. The others always do, and a huge power never hangs or run
   ASCII letters, digits and underscores, and doesn't begin with a digit.
 - In a formula, one number divided by another is worked out exactly, if it fits. So 2/3 * x uses the
   fraction 2/3, while x * 2/3 multiplies and then divides.
+- Decimal text has from 0 to 18 places, and asking for any other number fails. Each number has just
+  that many, a digit before any decimal point, and no exponent or separator. Zero has no minus sign.
+- Ranges that would share a number in decimals are written as one.
+- Decimal text reads back if its numbers fit in 63 bits in lowest terms, and is refused otherwise.
