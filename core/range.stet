@@ -4,7 +4,8 @@ import ./fraction { Fraction, InvalidFraction }
 import ./rational { Rational, order }
 
 // A closed end is part of its range, and an open end isn't.
-pub type End = closed(Fraction) | open(Fraction) | unbounded
+pub type EndAt<Number> = closed(Number) | open(Number) | unbounded
+pub type End = EndAt<Fraction>
 
 // A range always holds at least one number.
 pub type Range { pub readonly low: End, pub readonly high: End }
@@ -41,7 +42,7 @@ pub Range is Shown {
   fn text(self) -> Text { written(@low, @high) }
 }
 
-fn written(low: End, high: End) -> Text {
+pub fn written<Number: Shown + Equal>(low: EndAt<Number>, high: EndAt<Number>) -> Text {
   if low is :closed(point) and high == low { return "{point}" }
 
   start = match low {
