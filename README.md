@@ -36,11 +36,13 @@ The n in `NumberLine<n>` is how many 64-bit words a set takes. It has room for 8
 | Make a line, and its tables | `NumberLine<n>(fractions)` or `NumberLine<n>.parse("3/2, 2")` |
 | Make a set | `line.number(fraction)`, `cover(ranges)`, `read("[0, 1) or 2")`, `everything()` or `nothing()` |
 | Calculate | `line.add(a, b)`, `subtract`, `multiply`, `divide`, `negate`, `reciprocal`, `square`, `union` or `intersection` |
-| Read a set | `line.ranges(x)`, `text(x)` or `contains(x, fraction)`, and `x.is_empty()` or `x.has_zero()` |
+| Read a set | `line.ranges(x)`, `text(x)`, `decimal_text(x, places)` or `contains(x, fraction)`, and `x.is_empty()` or `x.has_zero()` |
 | See whether any step may have divided by zero | `x.may_divide_by_zero` |
 | Work out a formula | `line.evaluate(Formula.parse("1 / (x^2 - y)"), values)` |
 | Narrow the inputs of equations | `line.narrow(equations, values)`, whose answers are listed below |
 | Do either without widening each step | Pass `:precise` as a third argument |
+
+`line.decimal_text(far, 2)` gives `(-inf, -1.00] or [0.50, inf) or division by zero`, and can have 0 to 18 places. So that no value is lost, an end that needs more places moves outward and is open there: the point 1/3 is `(0.33, 0.34)`. Ranges that then share a number are joined, and `read` takes the text back if its numbers fit in 63 bits.
 
 One operation returns only the cells that hold a true result. Without `:precise`, a formula of several steps may return more, since each step is widened, and a name that's used twice counts as two numbers. In the same way, narrowing never removes a solution, but what it leaves needn't be one. It tries each cell of each name by itself, unless you pass `:quick` as a third argument.
 

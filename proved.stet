@@ -28,6 +28,7 @@ fn use_every_call<n>(chosen: [Fraction], ranges: [Range], text: Str) {
   ]
   _ = [line.contains(a, Fraction(1)), a.is_empty(), a.has_zero()]
   _ = (line.ranges(a), line.text(a), line.table_bytes(), NumberLine<n>.parse(text))
+  _ = line.decimal_text(a, 2)
 
   var values = Map<Text, Uncertain<n>>()
   values["x"] = a

@@ -15,6 +15,7 @@ part proofs/powers
 import scan
 import ./core/cells { Cells, Run, highest_cell, zero }
 import ./core/combinations { Choices }
+import ./core/decimals { Places, max_places }
 import ./core/fraction
 import ./core/law { Law }
 import ./core/operation { Operation, max_cell }
@@ -166,12 +167,32 @@ const flag_words = "division by zero"
 
 // Returns text such as "(-inf, -1] or 0 or [1/2, 2)". A flagged set ends with "division by zero".
 pub fn NumberLine.text<n>(self, x: Uncertain<n>) -> Text {
-  var parts = @ranges(x).map(range => "{range}")
-  if x.may_divide_by_zero { parts.push(flag_words) }
+  written(@ranges(x), x.may_divide_by_zero)
+}
+
+pub data InvalidPlaces { places: Int }
+
+pub InvalidPlaces is Shown {
+  fn text(self) -> Text {
+    "a set can be written with 0 to {max_places} places, and not {@places}"
+  }
+}
+
+// Is like `text`, but in decimals with 0 to 18 places. An end that needs more places moves outward,
+// and is open there, so 1/3 is "(0.33, 0.34)". Ranges that then share a number are joined.
+pub fn NumberLine.decimal_text<n>(self, x: Uncertain<n>, places: Int) -> Text fails InvalidPlaces {
+  allowed = Places.of(places) else fail InvalidPlaces { places }
+  written(decimals.round_all(@ranges(x), allowed), x.may_divide_by_zero)
+}
+
+fn written<R: Shown>(ranges: [R], may_divide_by_zero: Bool) -> Text {
+  var parts = ranges.map(range => "{range}")
+  if may_divide_by_zero { parts.push(flag_words) }
   if parts.is_empty() { "nothing" } else { parts.join(" or ") }
 }
 
-// Reads what `text` writes, with ranges in any order, and widens them as `cover` does.
+// Reads what `text` or `decimal_text` writes, with ranges in any order, and widens them as `cover`
+// does.
 pub fn NumberLine.read<n>(self, text: Str) -> Uncertain<n> fails InvalidRange | InvalidFraction {
   claim if succeeds { @fits(result) }
 

@@ -25,8 +25,28 @@ pub DecimalRange is Shown {
   fn text(self) -> Text { range.written(@low, @high) }
 }
 
+// Rounds ranges that are in rising order, and joins those that then share a number.
+pub fn round_all(ranges: [Range], places: Places) -> List<DecimalRange> {
+  var joined = List<DecimalRange>()
+  for exact in ranges {
+    next = DecimalRange(exact, places)
+    if edit joined.last() is some(last) and last.overlaps(next) {
+      last.high = next.high
+    } else {
+      joined.push(next)
+    }
+  }
+
+  joined
+}
+
+// A closed end hasn't moved, and nothing is rounded past it, so only open ends can overlap.
+fn DecimalRange.overlaps(self, next: DecimalRange) -> Bool {
+  @high is :open(high) and next.low is :open(low) and low.units < high.units
+}
+
 // Returns the smallest range with this many places that holds all of `exact`.
-pub fn DecimalRange.new(exact: Range, places: Places) -> DecimalRange {
+fn DecimalRange.new(exact: Range, places: Places) -> DecimalRange {
   DecimalRange {
     low: rounded(exact.low, places, outward: -1),
     high: rounded(exact.high, places, outward: 1),

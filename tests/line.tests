@@ -78,6 +78,7 @@ test "one different point is enough to tell two lines apart" {
 type Use =
   | ranges
   | text
+  | decimal_text
   | contains
   | negate
   | reciprocal
@@ -101,6 +102,7 @@ fn give(fixture: Fixture<1>, x: Uncertain<1>, use: Use) {
   match use {
     :ranges => _ = line.ranges(x)
     :text => _ = line.text(x)
+    :decimal_text => _ = line.decimal_text(x, 2)
     :contains => _ = line.contains(x, Fraction(3))
     :negate => _ = line.negate(x)
     :reciprocal => _ = line.reciprocal(x)
@@ -125,6 +127,7 @@ test "a set from another line is never misread" {
   plain: List<Use> = [
     :ranges,
     :text,
+    :decimal_text,
     :contains,
     :negate,
     :reciprocal,
