@@ -1,4 +1,7 @@
-import sorn { InvalidFraction, InvalidPlaces, NumberLine }
+import big { Integer }
+import sorn { Denominator, Fraction, InvalidFraction, InvalidPlaces, NumberLine, Numerator }
+import ./fixture { Shape, one_word }
+import ./model { Piece, Ratio, ratio }
 
 fn in_decimals(chosen: Str, set: Str, places: Int) -> Text {
   line = NumberLine<1>.parse(chosen)
@@ -69,4 +72,120 @@ test in_wholes {
   "1 or [4/3, 5/3]"                => "1 or (1, 2)"
   "[1/3, 2/3] or [1, 2]"           => "(0, 1) or [1, 2]"
   "1/3 or 2/3 or division by zero" => "(0, 1) or division by zero"
+}
+
+// A model that rounds nothing. It lists every decimal from -13 to 13 and every gap between them,
+// and finds those that each of the set's ranges overlaps.
+fn modeled_text(line: [Piece], set: [Piece], places: Int) -> Text {
+  scale = 10.pow(places)
+  var decimals = List<Piece>()
+  for units in -13 * scale..13 * scale {
+    (low, high) = (ratio(units, scale), ratio(units + 1, scale))
+    decimals.extend([Piece { low, high: low }, Piece { low, high }])
+  }
+
+  var ranges = List<List<Piece>>()
+  for at, piece in line {
+    if not set.has(piece) { continue }
+    if at == 0 or not set.has(line[at - 1]) { ranges.push([]) }
+    ranges[ranges.size - 1].push(piece)
+  }
+
+  var written = List<List<Piece>>()
+  for range in ranges {
+    met = decimals.filter(decimal => range.any(piece => piece.overlaps(decimal)))
+    if not written.any(earlier => earlier.has(met[0])) { written.push([]) }
+    written[written.size - 1].extend(met)
+  }
+
+  if written.is_empty() { return "nothing" }
+  written.map(range => modeled_range(range[0], range[range.size - 1], places)).join(" or ")
+}
+
+// The line's points stop at 12, so a range that gets as far as 13 has no end.
+fn modeled_range(first: Piece, last: Piece, places: Int) -> Text {
+  (low, high) = (modeled_number(first.low, places), modeled_number(last.high, places))
+  if first == last and first.is_point() { return low }
+  start = if first.low == ratio(-13) {
+    "(-inf"
+  } else if first.is_point() {
+    "[{low}"
+  } else {
+    "({low}"
+  }
+
+  end = if last.high == ratio(13) {
+    "inf)"
+  } else if last.is_point() {
+    "{high}]"
+  } else {
+    "{high})"
+  }
+
+  "{start}, {end}"
+}
+
+fn modeled_number(value: Ratio, places: Int) -> Text {
+  (F64(value.above) / F64(value.below)).to_fixed(places)
+}
+
+test "a set is written as the model writes it, and loses nothing when it's read back" (
+  shape: Shape,
+) {
+  fixture = one_word()
+  (line, pieces) = (fixture.line, fixture.pick(shape))
+  x = fixture.set(pieces)
+  for places in 0..=2 {
+    text = line.decimal_text(x, places)
+    expect text == modeled_text(fixture.pieces, pieces, places)
+    expect line.intersection(line.read(text), x) == x
+  }
+}
+
+test "every two cells are joined or kept apart as the model says" {
+  fixture = one_word()
+  for at, first in fixture.pieces {
+    for second in fixture.pieces[at..] {
+      expect fixture.line.decimal_text(fixture.set([first, second]), 0)
+        == modeled_text(fixture.pieces, [first, second], 0)
+    }
+  }
+}
+
+// Reads a number that has just this many places, as a count of the last one.
+fn units_in(number: Str, places: Int) -> Integer {
+  (whole, rest) = number.cut('.')
+  decimals = rest else ""
+  if decimals.size != places { panic("{number} doesn't have {places} places") }
+  Integer.parse_decimal("{whole}{decimals}") else panic("{number} isn't a number")
+}
+
+test "any point is written exactly, or as the gap between the two nearest decimals" (
+  numerator: Numerator,
+  denominator: Denominator,
+) {
+  value = Fraction(numerator, denominator)
+  line = NumberLine<1>([value])
+  for places in 0..=18 {
+    text = line.decimal_text(line.number(value), places)
+    scaled = Integer.from_int(numerator).mul(Integer.from_int(10).pow(places))
+    if text.trim_prefix("(").trim_suffix(")").cut(',') is (before, some(after)) {
+      (low, high) = (units_in(before, places), units_in(after.trim(), places))
+      expect high == low.add_int(1)
+      expect low.mul_int(denominator).compare(scaled) < 0
+      expect scaled.compare(high.mul_int(denominator)) < 0
+    } else {
+      expect units_in(text, places).mul_int(denominator) == scaled
+    }
+  }
+}
+
+test "a point that fits in the places reads back as itself" (numerator: Numerator) {
+  for places in 0..=18 {
+    for denominator in [2.pow(places), 5.pow(places), 10.pow(places)] {
+      value = Fraction(numerator, denominator)
+      line = NumberLine<1>([value])
+      expect Fraction.parse(line.decimal_text(line.number(value), places)) == value
+    }
+  }
 }
