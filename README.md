@@ -133,7 +133,8 @@ These hold whatever fractions you choose. meaning.stet and core/scale.stet defin
 - **No true result is missed** by any call in the Calculate row. That covers the tables' entries, the lookup by symmetry and the reading of runs of bits.
 - **No needless cell is added, so the ends are right.** Each cell of such a call's result holds a true result.
 - **One step for a power is exact, forward and backward.** For `square` and each power up to the 64th, the result has just the cells that hold a power of a number in the base's set, and keeps its flag. The roots are just the cells that hold a number whose power is in the given set. That number may be irrational, so the claims speak of two rational numbers in one cell, whose powers are in the result's cell or on either side of it. That a formula's power becomes this one step, and that `evaluate` and `narrow` add nothing to it, is only tested.
-- **Sets go in and come out right.** `cover` and `number` give just the cells that hold some of their numbers, the ranges from `ranges` hold just the set's numbers, and `contains` agrees with them.
+- **Sets go in and come out right.** `cover` and `number` give just the cells that hold some of their numbers, the ranges from `ranges` hold just the set's numbers and are in rising order, and `contains` agrees with them.
+- **Rounding to decimals loses no number,** even where ranges are joined. An end is rounded to the nearest decimal outward, so one that fits stays exact, and it's only closed if it was closed and fits. `decimal_text` fails just when the places aren't from 0 to 18. Which ranges are joined, and turning them into text, is only tested.
 - **Division by zero is flagged.** Each call in the Calculate row flags its result exactly when an operand was flagged, or it divides by a set that has zero.
 - **`evaluate` misses nothing,** with any effort. For any numbers from the names' sets, its result has the formula's value, or is flagged if that divides by zero. It keeps the flag of any name that the value depends on.
 - **`narrow` loses no solution, and adds no value,** with any effort. It only returns none if there's no solution. Otherwise every name comes back, and those that aren't in the equations are unchanged.
@@ -153,6 +154,7 @@ The compiler also checks that `add`, `multiply` and `divide` don't allocate, as 
 
 ### Only tested
 - **Reading and writing text.** Generated formulas are compared with their exact values, generated powers with their exponents, and generated sets and fractions have to read back. There are examples too.
+- **The text in decimals.** Generated sets, with up to 2 places, are compared with a model that lists every decimal, and have to read back with nothing lost. The digits of generated 63-bit points are checked with each number of places.
 - **That narrowing removes anything.** For one operation, it has to leave just what a plain model does. That includes sets of dozens of ranges. Trying each cell has to leave just what a plain loop over `:quick` does.
 - **That a flagged answer is empty just when it would otherwise be none.** Generated equations are narrowed with and without their flags, and have to leave the same values.
 - **That a precise answer is as tight as described,** in its cells and its flag. Generated formulas and systems of equations are compared with a model that lists every combination. Precise powers up to the 2,000th are compared with a model too, and there are examples with ends of 8,192 bits.
@@ -160,7 +162,7 @@ The compiler also checks that `add`, `multiply` and `divide` don't allocate, as 
 - **How long narrowing takes.** test/narrowing_time.sh runs bench/narrowing.stet, which limits the time for drawn equations in three scattered names, for thousands of unrelated equations, and for some with powers.
 - **Powers in formulas and equations.** Each power and root up to the 64th, of every cell of five lines, is compared with the model, as are those of generated sets. Higher powers have to miss nothing, and be no wider than squaring and multiplying.
 - **Irrational solutions.** Besides those roots, a planted irrational solution of four equations has to survive narrowing, with each effort.
-- That `ranges` lists the ranges in order, and joins those that touch.
+- That `ranges` joins the ranges that touch.
 - That a formula isn't widened or flagged more than its steps need, that only lines which are too large are refused, and that `checked_div` only refuses what doesn't fit.
 
 The tests also check the proved rules another way. The four operations are compared with a model that has no tables, on every two cells of three lines, on generated lines and sets, and along lines of 1,023 and 4,095 cells. Planted solutions have to survive narrowing. test/largest_line.stet calculates on a line of 16,383 fractions, which takes about 3 GB.

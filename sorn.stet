@@ -139,6 +139,8 @@ pub fn NumberLine.ranges<n>(self, x: Uncertain<n>) -> List<Range> {
     @has(x, value) == any range in result { range.has(value) }
   }
 
+  claim range.are_rising(result)
+
   var ranges = List<Range>()
   for run in x.cells.runs() {
     invariant _rest.reads(x.cells)
@@ -147,7 +149,14 @@ pub fn NumberLine.ranges<n>(self, x: Uncertain<n>) -> List<Range> {
         == any range in ranges { range.has(value) }
     }
 
-    ranges.push(@points.range_of(run))
+    invariant range.are_rising(ranges)
+
+    next = @points.range_of(run)
+    prove every earlier in ranges { earlier.is_below(next) } by {
+      points.cells_order_ranges(@points, earlier, next, run.first)
+    }
+
+    ranges.push(next)
   }
 
   ranges
@@ -181,6 +190,8 @@ pub InvalidPlaces is Shown {
 // Is like `text`, but in decimals with 0 to 18 places. An end that needs more places moves outward,
 // and is open there, so 1/3 is "(0.33, 0.34)". Ranges that then share a number are joined.
 pub fn NumberLine.decimal_text<n>(self, x: Uncertain<n>, places: Int) -> Text fails InvalidPlaces {
+  claim succeeds == (0 <= places <= 18)
+
   allowed = Places.of(places) else fail InvalidPlaces { places }
   written(decimals.round_all(@ranges(x), allowed), x.may_divide_by_zero)
 }

@@ -26,6 +26,22 @@ pub spec fn is_inside(end: End, x: Rational, outward: Int) -> Bool {
   }
 }
 
+pub spec fn Range.is_below(self, other: Range) -> Bool {
+  opaque
+
+  every x: Rational {
+    every y: Rational {
+      if @has(x) and other.has(y) { order(x, y) < 0 }
+    }
+  }
+}
+
+pub spec fn are_rising(ranges: [Range]) -> Bool {
+  every j in 0..ranges.size {
+    every i in 0..j { ranges[i].is_below(ranges[j]) }
+  }
+}
+
 // Returns a number between these ends, if there is any.
 pub spec fn sample(low: End, high: End) -> Rational {
   match (low, high) {

@@ -188,3 +188,21 @@ pub proof fn cell_of_reciprocal(points: Points, x: Rational) {
     scale.cell_of_inverse(points.positive(), size)
   }
 }
+
+pub proof fn cells_order_ranges(points: Points, lower: Range, upper: Range, cell: Int) {
+  require every x: Rational {
+    (if lower.has(x) { points.cell(x) < cell }) and (if upper.has(x) { points.cell(x) >= cell })
+  }
+
+  claim lower.is_below(upper)
+
+  prove every x: Rational {
+    every y: Rational {
+      if lower.has(x) and upper.has(y) { order(x, y) < 0 }
+    }
+  } by {
+    scale.cells_rise(points.line(), x, y)
+  }
+
+  unfold lower.is_below(upper)
+}
