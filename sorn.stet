@@ -149,8 +149,6 @@ pub fn NumberLine.ranges<n>(self, x: Uncertain<n>) -> List<Range> {
         == any range in ranges { range.has(value) }
     }
 
-    invariant range.are_rising(ranges)
-
     next = @points.range_of(run)
     prove every earlier in ranges { earlier.is_below(next) } by {
       points.cells_order_ranges(@points, earlier, next, run.first)

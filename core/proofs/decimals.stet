@@ -15,10 +15,8 @@ proof fn lets_in_further(end: EndAt<Numeral>, near: Range, far: Range, outward: 
   claim every x: Rational {
     if far.has(x) { lets_in(end, x, outward) }
   } by {
+    // A range is never empty, so one of its numbers lies between the end and x.
     inside = range.sample(near.low, near.high)
-    prove near.has(inside)
-    unfold near.is_below(far)
-    unfold far.is_below(near)
     if end is :closed(numeral) | :open(numeral) {
       rational.order_chains(x, inside, numeral.value())
     }

@@ -203,6 +203,4 @@ pub proof fn cells_order_ranges(points: Points, lower: Range, upper: Range, cell
   } by {
     scale.cells_rise(points.line(), x, y)
   }
-
-  unfold lower.is_below(upper)
 }
