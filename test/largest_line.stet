@@ -1,7 +1,7 @@
 // Calculates on the largest line that's allowed, whose 65,535 positive cells use every bit of a
 // table's entries. It takes about 3 GB of memory.
 
-import sorn { Equation, Formula, Fraction, NumberLine, Uncertain }
+import sorn { Equation, Formula, Fraction, NumberLine, Range, Uncertain }
 
 // The exact points are the whole numbers up to this one, with their negatives and reciprocals.
 const highest = 16_384
@@ -23,8 +23,29 @@ fn check(what: Str, actual: Str, expected: Str) {
   if actual != expected { panic("{what} gave {actual}, and not {expected}") }
 }
 
+// The set of all the points has the most ranges that there can be, but for one.
+fn check_decimals(line: NumberLine<2_048>) {
+  var points: List<Range> = [Range.point(Fraction(0))]
+  for whole in 1..=highest {
+    for value in [Fraction(whole), Fraction(1, whole)] {
+      points.extend([Range.point(value), Range.point(value.negated())])
+    }
+  }
+
+  x = line.cover(points)
+  wholes = List.filled_by(highest, i => i + 1)
+  below = wholes.reversed().map(whole => "{-whole}").join(" or ")
+  above = wholes.map(whole => "{whole}").join(" or ")
+  check("0 places", line.decimal_text(x, 0), "{below} or (-1, 0) or 0 or (0, 1) or {above}")
+
+  text = line.decimal_text(x, 18)
+  check("the ranges in 18 places", "{text.split_text(" or ").size}", "{4 * highest - 1}")
+  if line.intersection(line.read(text), x) != x { panic("18 places lost a point") }
+}
+
 fn main() {
   line = NumberLine<2_048>(List.filled_by(highest - 1, i => Fraction(i + 2)))
+  check_decimals(line)
 
   // These reach the first and last rows of both tables, and both sides of each power of two.
   var wholes: List<Int> = [1, 3, 100, 200, 5_000, 12_345]
