@@ -165,7 +165,7 @@ The compiler also checks that `add`, `multiply` and `divide` don't allocate, as 
 - That `ranges` joins the ranges that touch.
 - That a formula isn't widened or flagged more than its steps need, that only lines which are too large are refused, and that `checked_div` only refuses what doesn't fit.
 
-The tests also check the proved rules another way. The four operations are compared with a model that has no tables, on every two cells of three lines, on generated lines and sets, and along lines of 1,023 and 4,095 cells. Planted solutions have to survive narrowing. test/largest_line.stet calculates on a line of 16,383 fractions, which takes about 3 GB.
+The tests also check the proved rules another way. The four operations are compared with a model that has no tables, on every two cells of three lines, on generated lines and sets, and along lines of 1,023 and 4,095 cells. Planted solutions have to survive narrowing. test/largest_line.sh calculates on a line of 16,383 fractions, which takes about 3 GB.
 
 ### Checked at run time
 That a set belongs to the line is checked whenever it's used, by a 64-bit fingerprint of the line's points. A test gives another line's set to each call.
