@@ -134,7 +134,7 @@ These hold whatever fractions you choose. meaning.stet and core/scale.stet defin
 - **No needless cell is added, so the ends are right.** Each cell of such a call's result holds a true result.
 - **One step for a power is exact, forward and backward.** For `square` and each power up to the 64th, the result has just the cells that hold a power of a number in the base's set, and keeps its flag. The roots are just the cells that hold a number whose power is in the given set. That number may be irrational, so the claims speak of two rational numbers in one cell, whose powers are in the result's cell or on either side of it. That a formula's power becomes this one step, and that `evaluate` and `narrow` add nothing to it, is only tested.
 - **Sets go in and come out right.** `cover` and `number` give just the cells that hold some of their numbers, the ranges from `ranges` hold just the set's numbers and are in rising order, and `contains` agrees with them.
-- **Rounding to decimals loses no number,** even where ranges are joined. An end is rounded to the nearest decimal outward, so one that fits stays exact, and it's only closed if it was closed and fits. `decimal_text` fails just when the places aren't from 0 to 18. Which ranges are joined, and turning them into text, is only tested.
+- **Rounding to decimals loses no number,** even where ranges are joined. The step that rounds an end gives the nearest decimal outward, so one that fits stays exact, and it's only closed if it was closed and fits. `decimal_text` fails just when the places aren't from 0 to 18. That the text has just those ends, with the right digits and the right ranges joined, is only tested.
 - **Division by zero is flagged.** Each call in the Calculate row flags its result exactly when an operand was flagged, or it divides by a set that has zero.
 - **`evaluate` misses nothing,** with any effort. For any numbers from the names' sets, its result has the formula's value, or is flagged if that divides by zero. It keeps the flag of any name that the value depends on.
 - **`narrow` loses no solution, and adds no value,** with any effort. It only returns none if there's no solution. Otherwise every name comes back, and those that aren't in the equations are unchanged.
