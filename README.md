@@ -128,28 +128,28 @@ With four or more scattered names, or names that repeat, the time can grow with 
 
 ## What's proved and what's tested
 ### Proved
-These hold whatever fractions you choose. meaning.stet and core/scale.stet define the words that their claims use.
+These hold whatever fractions you choose, within the limits under "Where the proofs stop". meaning.stet and core/scale.stet define the words that their claims use.
 - **The line is divided exactly.** Its points are just 0, 1, -1 and your fractions, with their negatives and reciprocals. Every number is in one point or gap, and every gap holds a number.
-- **No true result is missed** by any call in the Calculate row. That covers the tables' entries, the lookup by symmetry and the reading of runs of bits.
+- **No true result is missed** by any call in the Calculate row, from `add` to `intersection`. That includes building the tables and looking results up in them.
 - **No needless cell is added, so the ends are right.** Each cell of such a call's result holds a true result.
-- **One step for a power is exact, forward and backward.** For `square` and each power up to the 64th, the result has just the cells that hold a power of a number in the base's set, and keeps its flag. The roots are just the cells that hold a number whose power is in the given set. That number may be irrational, so the claims speak of two rational numbers in one cell, whose powers are in the result's cell or on either side of it. That a formula's power becomes this one step, and that `evaluate` and `narrow` add nothing to it, is only tested.
+- **A power up to the 64th is exact, forward and backward.** Raising a set gives just the cells that hold a power of one of its numbers, and keeps its flag. Taking roots gives just the cells that hold a root, even an irrational one. That's proved for `square`, and for the power and root steps by themselves. That `evaluate` and `narrow` are as tight as those steps is only tested.
 - **Sets go in and come out right.** `cover` and `number` give just the cells that hold some of their numbers, the ranges from `ranges` hold just the set's numbers and are in rising order, and `contains` agrees with them.
-- **Rounding to decimals loses no number,** even where ranges are joined. The step that rounds an end gives the nearest decimal outward, so one that fits stays exact, and it's only closed if it was closed and fits. `decimal_text` fails just when the places aren't from 0 to 18. That the text has just those ends, with the right digits and the right ranges joined, is only tested.
+- **Rounding to decimals loses no number,** even where ranges are joined. An end that fits in the places is rounded to itself, and any other to the nearest decimal outward, where it's open. `decimal_text` fails just when the places aren't from 0 to 18. Which ranges are joined, and writing out their digits, brackets and flag, are only tested.
 - **Division by zero is flagged.** Each call in the Calculate row flags its result exactly when an operand was flagged, or it divides by a set that has zero.
 - **`evaluate` misses nothing,** with any effort. For any numbers from the names' sets, its result has the formula's value, or is flagged if that divides by zero. It keeps the flag of any name that the value depends on.
-- **`narrow` loses no solution, and adds no value,** with any effort. It only returns none if there's no solution. Otherwise every name comes back, and those that aren't in the equations are unchanged.
+- **`narrow` loses no rational solution, and adds no value,** with any effort. Values that make an equation divide by zero aren't a solution. It only returns none if there's no rational solution. Otherwise every name comes back, and those that aren't in the equations are unchanged.
 - **`narrow` loses no flag.** If a name in the equations is flagged, it never returns none, and all of their names come back flagged. If none is, none comes back flagged.
-- **The precise work only takes away.** It adds no cell or flag to the result that it's given, and no cell to the sets that it's given to narrow. That those are the ordinary answer and thorough's is only tested.
+- **The precise effort only tightens the answer that it starts from.** It never adds a cell or a flag. That it starts from the ordinary answer in `evaluate`, and from thorough's in `narrow`, is only tested.
 - `evaluate` and `narrow` only fail for a name that has no set.
-- Fractions stay in lowest terms, their sums and products never overflow, and `checked_div` is exact whenever it returns a quotient.
+- Fractions stay in lowest terms, and `checked_div` is exact whenever it returns a quotient. The sums and products that fill the tables never overflow.
 
 The compiler also checks that `add`, `multiply` and `divide` don't allocate, as the benchmark builds them.
 
 ### Where the proofs stop
 - Claims about sets are proved for `NumberLine<n>` where **n is 1, 2, 3, 4, 8, 16, 64 or 2,048**, which is the size of the largest line. To prove them for another size, add it to proved.stet.
-- "Number" means a rational number, of any size. Apart from one step for a power, the proofs don't speak of an irrational value, such as a solution of x^2 = 2.
-- They're about calls that return. That a call doesn't panic, and that narrowing ends, is only tested.
-- They start from a formula's steps and a range's ends, after the text has been read.
+- "Number" means a rational number, of any size, except in the rule about powers. So it's only tested that `narrow` keeps an irrational solution, such as those of x^2 = 2.
+- The proofs are about calls that return. It's only tested that a call doesn't panic, and that it ends.
+- They start after any text has been read into fractions, ranges or a formula's steps. Reading a formula includes making 2/3 one number, and splitting a power above 64 into several steps, so those are only tested too.
 - They assume the claims of Stet's std and big packages.
 
 ### Only tested
