@@ -25,3 +25,22 @@ expect_release() (
   out/main >../printed
   printf '%s\n' "$@" | diff - ../printed
 )
+
+# Releases a tool that makes some of the calls in calls.txt, on a line of $1 words. They're on
+# standard input, each with what it prints.
+expect_release_of_calls() {
+  words=$1
+  set --
+  {
+    echo 'import local/sorn'
+    echo
+    echo 'fn main() {'
+    echo "  line = sorn.NumberLine<$words>.parse(\"2, 3\")"
+    while read -r call; do
+      echo "  Console.print(\"{${call% => *}}\")"
+      set -- "$@" "${call#* => }"
+    done
+    echo '}'
+  } >"$scratch/main.stet"
+  expect_release "$@" <"$scratch/main.stet"
+}
