@@ -28,7 +28,8 @@ pub fn Exact.new(value: Fraction) -> Exact {
 pub fn Exact.sign(self) -> Int {
   claim result == rational.sign(@value().above)
 
-  @above.sign()
+  // `Integer.sign` claims nothing, so a user's release couldn't prove this from it.
+  if @above.is_zero() { 0 } else if @above.negative { -1 } else { 1 }
 }
 
 // Returns -1, 0 or 1, as this number is below, equal to or above `other`.
