@@ -1,6 +1,7 @@
-// Narrows equations that go round and round, ruling out a point or two each time, within limits on
-// CPU time. Those of 10 seconds are requirements.
+// Narrows equations that go round and round, ruling out a point or two each time. Each call has 10
+// seconds of CPU time.
 
+import random
 import sorn { Effort, Equation, Fraction, NumberLine, Uncertain }
 import tasks
 
@@ -19,9 +20,8 @@ fn all_of<n>(names: Str, set: Uncertain<n>) -> Map<Text, Uncertain<n>> {
   Map.of_pairs(names.words().map(name => (copy name, set)))
 }
 
-// The equations are separated by semicolons.
-fn expect_within<n>(
-  limit: Duration,
+// The equations are separated by semicolons. Names that aren't in `expected` may have any answer.
+fn expect_in_time<n>(
   line: NumberLine<n>,
   effort: Effort,
   equations: Str,
@@ -30,8 +30,8 @@ fn expect_within<n>(
 ) {
   parsed = equations.split(';').map(text => Equation.parse(text))
   start = Clock.monotonic()
-  answer = tasks.isolated(
-    limits: tasks.Limits { cpu: :total(limit) },
+  var answer = tasks.isolated(
+    limits: tasks.Limits { cpu: :total(10s) },
     () => line.narrow(parsed, values, effort),
   ) catch tasks.StopReport(report) {
     Log.line("{effort} narrowing of {equations}: {report}")
@@ -39,19 +39,51 @@ fn expect_within<n>(
   }
 
   Console.print("{effort} narrowing of {equations}: {Clock.monotonic() - start}")
+  if edit answer is some(sets) and expected is some(known) {
+    sets.retain((name, _) => known.has(name))
+  }
+
   if answer != expected { panic("narrowing left the wrong values") }
 }
 
 fn equal_reciprocals(line: NumberLine<512>) {
   (every_x, left) = (all_of("x", line.everything()), without_wholes(line))
-  expect_within(10s, line, :quick, "1/x = 1/(x+1)", every_x, all_of("x", left))
+  expect_in_time(line, :quick, "1/x = 1/(x+1)", every_x, all_of("x", left))
   beyond = line.read("(-inf, -4096) or (4096, inf)")
-  expect_within(10s, line, :thorough, "1/x = 1/(x+1)", every_x, all_of("x", beyond))
+  expect_in_time(line, :thorough, "1/x = 1/(x+1)", every_x, all_of("x", beyond))
 
   var expected = all_of("x y", left)
   expected["z"] = line.reciprocal(left)
   values = all_of("x y z", line.everything())
-  expect_within(10s, line, :quick, "y = x + 1; z = 1/x; z = 1/y", values, expected)
+  expect_in_time(line, :quick, "y = x + 1; z = 1/x; z = 1/y", values, expected)
 }
 
-fn main() { equal_reciprocals(whole_line<512>()) }
+// Returns one of the forms, with `term` in place of its "_".
+fn one_of(edit rng: random.Rng, forms: [Str], term: Str) -> Text {
+  forms[rng.below(forms.size)].replace("_", term)
+}
+
+// Two numbers that are 1 apart can't have the same reciprocal. Neither is 0, so neither is 1 or -1,
+// and so on through the whole numbers. However that's written, and whatever else uses x, a round
+// shouldn't take longer for all the holes that the earlier ones left.
+fn any_loop(line: NumberLine<512>) {
+  shifts: List<Str> = ["(_ + 1)", "(1 + _)", "(_ - 1)", "-(1 - _)"]
+  inverses: List<Str> = ["1/_", "-1/_", "-(1/_)", "1/_ * 1", "0 - 1/_"]
+  others: List<Str> = ["w = _^3", "w^3 = _", "w = _ * v", "w = v - _", "w = _ * (1/_)", "w = -_"]
+  var rng = random.new(1)
+  for other in others {
+    shifted = one_of(edit rng, shifts, "x")
+    inverse = one_of(edit rng, inverses, "_")
+    (left, right) = (inverse.replace("_", "x"), inverse.replace("_", shifted))
+    circle = if rng.below(2) == 0 { "{left} = {right}" } else { "z = {right}; {left} = z" }
+    equations = "{circle}; {other.replace("_", "x")}"
+    values = all_of("v w x z", line.everything())
+    expect_in_time(line, :quick, equations, values, all_of("x", without_wholes(line)))
+  }
+}
+
+fn main() {
+  large = whole_line<512>()
+  equal_reciprocals(large)
+  any_loop(large)
+}
