@@ -433,14 +433,26 @@ fn NumberLine.revise<n>(
     }
     :binary(operator, a, b) => {
       proof results_are_given(@points, operator)
-      results = @solve_within(sets[at].cells, :result, operator, sets[a].cells, sets[b].cells)
-      restrict(edit sets, at, results, edit shrunk)
+
+      // If a set's only cell is impossible, then solving for any other set empties that one. So
+      // there's no need to solve for it, which is slow if both of the others are scattered.
+      (several_lefts, several_rights) = (sets[a].cells.count() > 1, sets[b].cells.count() > 1)
+      if sets[at].cells.count() > 1 or not (several_lefts or several_rights) {
+        results = @solve_within(sets[at].cells, :result, operator, sets[a].cells, sets[b].cells)
+        restrict(edit sets, at, results, edit shrunk)
+      }
+
       prove @keeps_solutions(steps, old sets, sets)
-      lefts = @solve_within(sets[a].cells, :left, operator, sets[b].cells, sets[at].cells)
-      restrict(edit sets, a, lefts, edit shrunk)
+      if several_lefts {
+        lefts = @solve_within(sets[a].cells, :left, operator, sets[b].cells, sets[at].cells)
+        restrict(edit sets, a, lefts, edit shrunk)
+      }
+
       prove @keeps_solutions(steps, old sets, sets)
-      rights = @solve_within(sets[b].cells, :right, operator, sets[a].cells, sets[at].cells)
-      restrict(edit sets, b, rights, edit shrunk)
+      if several_rights {
+        rights = @solve_within(sets[b].cells, :right, operator, sets[a].cells, sets[at].cells)
+        restrict(edit sets, b, rights, edit shrunk)
+      }
     }
   }
 }
@@ -480,10 +492,10 @@ fn NumberLine.left_operands<n>(
   }
 
   match operator {
-    :add => @subtract(results, right)
-    :subtract => @add(results, right)
+    :add => @apply_quickly(:subtract, results, right)
+    :subtract => @apply_quickly(:add, results, right)
     :multiply => @factors(results, right)
-    :divide => @multiply(results, right.without_zero())
+    :divide => @apply_quickly(:multiply, results, right.without_zero())
   }
 }
 
@@ -504,8 +516,8 @@ fn NumberLine.right_operands<n>(
   }
 
   match operator {
-    :add => @subtract(results, left)
-    :subtract => @subtract(left, results)
+    :add => @apply_quickly(:subtract, results, left)
+    :subtract => @apply_quickly(:subtract, left, results)
     :multiply => @factors(results, left)
     :divide => @factors(left, results).without_zero()
   }
@@ -522,7 +534,11 @@ fn NumberLine.factors<n>(self, products: Uncertain<n>, other: Uncertain<n>) -> U
     products_are_undone(@points, x, y)
   }
 
-  if products.has_zero() and other.has_zero() { @everything() } else { @divide(products, other) }
+  if products.has_zero() and other.has_zero() {
+    @everything()
+  } else {
+    @apply_quickly(:divide, products, other)
+  }
 }
 
 // Returns the cells that hold a number, of either sign, whose power is in `results`.

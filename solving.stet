@@ -42,7 +42,25 @@ fn NumberLine.solve<n>(
   match unknown {
     :left => @left_operands(operator, x, y).cells
     :right => @right_operands(operator, x, y).cells
-    :result => @apply(operator, x, y).cells
+    :result => @apply_quickly(operator, x, y).cells
+  }
+}
+
+// Is like `apply`, but puts the set with fewer runs first, since an operation reads all the words
+// of its second set again for each run of its first.
+fn NumberLine.apply_quickly<n>(
+  self,
+  operator: Operator,
+  a: Uncertain<n>,
+  b: Uncertain<n>,
+) -> Uncertain<n> {
+  claim @has_all_results(result, a, operator, b)
+
+  if a.cells.run_count() <= b.cells.run_count() { return @apply(operator, a, b) }
+  match operator {
+    :add | :multiply => @apply(operator, b, a)
+    :subtract => @add(@negate(b), a)
+    :divide => @multiply(@reciprocal(b), a)
   }
 }
 

@@ -70,6 +70,8 @@ pub fn Cells.is_empty<n>(self) -> Bool {
   @words.all(word => word == 0)
 }
 
+pub fn Cells.count<n>(self) -> Int { @words.sum(word => word.count_ones()) }
+
 // Returns the run from the lowest cell to the highest, in a set that isn't empty.
 pub fn Cells.span<n>(self) -> Run {
   claim every cell: Int {

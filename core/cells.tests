@@ -42,8 +42,9 @@ test "runs hold just the set's cells, and never touch" (cells: List<Cell>) {
   expect seen == expected
 }
 
-test "the span and the count agree with the runs" (cells: List<Cell>) {
+test "the span and the counts agree with the runs" (cells: List<Cell>) {
   set = set_of(cells)
+  expect set.count() == Set.of(cells).size
   expect set.run_count() == set.runs().count()
   if not cells.is_empty() {
     expect set.span().first == cells.min() and set.span().last == cells.max()
