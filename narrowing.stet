@@ -62,7 +62,7 @@ pub fn NumberLine.narrow<n>(
   spec start = sets
   may_divide_by_zero = system.named.any((name, _) => values[name].may_divide_by_zero)
   prove may_divide_by_zero == has_flagged_name(equations, values)
-  var agenda = Agenda(sets.size), powers = @powers()
+  var agenda = Agenda<n>(sets.size), powers = @powers()
   every_step: List<Size> = List.filled_by(sets.size, at => at)
   is_possible = @propagate(system, edit sets, every_step, edit agenda, edit powers)
     and (effort == :quick or @try_each_cell(system, edit sets, edit powers))
@@ -278,7 +278,7 @@ fn NumberLine.try_each_cell<n>(
   claim result or every numbers: Numbers { not @has_values(old sets, system.steps, numbers) }
 
   // Between trials, `trial` is the same as `sets`.
-  var trial = copy sets, agenda = Agenda(sets.size)
+  var trial = copy sets, agenda = Agenda<n>(sets.size)
   loop {
     invariant trial == sets and powers.scale() == @points.positive()
     invariant only_shrank(old sets, sets) and @keeps_solutions(system.steps, old sets, sets)
@@ -347,25 +347,30 @@ fn catch_up<n>(edit trial: [Uncertain<n>], sets: [Uncertain<n>], tried: Size, sh
 
 // The steps that are waiting to be revised, each at most once, and those whose sets have shrunk.
 // All the trials share one, since making it takes time for every step of every equation.
-type Agenda { waiting: Deque<Size>, is_waiting: List<Bool>, shrunk: List<Size> }
-
-fn Agenda.new(step_count: Size) -> Agenda {
-  Agenda { waiting: Deque(), is_waiting: List.filled(step_count, false), shrunk: [] }
+type Agenda<n> {
+  waiting: Deque<Size>,
+  is_waiting: List<Bool>,
+  shrunk: List<Size>,
+  memory: Memory<n>,
 }
 
-fn Agenda.add(edit self, steps: [Size]) {
+fn Agenda.new<n>(step_count: Size) -> Agenda<n> {
+  Agenda { waiting: Deque(), is_waiting: List.filled(step_count, false), shrunk: [], memory: Map() }
+}
+
+fn Agenda.add<n>(edit self, steps: [Size]) {
   for at in steps {
     if not replace(edit @is_waiting[at], true) { @waiting.push_back(at) }
   }
 }
 
-fn Agenda.next(edit self) -> Size? {
+fn Agenda.next<n>(edit self) -> Size? {
   at = try @waiting.pop_front()
   @is_waiting[at] = false
   at
 }
 
-fn Agenda.clear(edit self) {
+fn Agenda.clear<n>(edit self) {
   for at in @waiting { @is_waiting[at] = false }
   @waiting.clear()
   @shrunk.clear()
@@ -378,7 +383,7 @@ fn NumberLine.propagate<n>(
   system: System,
   edit sets: [Uncertain<n>],
   start: [Size],
-  edit agenda: Agenda,
+  edit agenda: Agenda<n>,
   edit powers: Powers,
 ) -> Bool {
   proved require powers.scale() == @points.positive()
@@ -396,7 +401,7 @@ fn NumberLine.propagate<n>(
 
     at = agenda.next() else return true
     seen = agenda.shrunk.size
-    @revise(system.steps, at, edit sets, edit agenda.shrunk, edit powers)
+    @revise(system.steps, at, edit sets, edit agenda.shrunk, edit agenda.memory, edit powers)
     for index in seen..agenda.shrunk.size {
       changed = agenda.shrunk[index]
       if sets[changed].is_empty() { return false }
@@ -413,6 +418,7 @@ fn NumberLine.revise<n>(
   at: Size,
   edit sets: [Uncertain<n>],
   edit shrunk: List<Size>,
+  edit memory: Memory<n>,
   edit powers: Powers,
 ) {
   proved require powers.scale() == @points.positive()
@@ -434,24 +440,26 @@ fn NumberLine.revise<n>(
     :binary(operator, a, b) => {
       proof results_are_given(@points, operator)
 
-      // If a set's only cell is impossible, then solving for any other set empties that one. So
-      // there's no need to solve for it, which is slow if both of the others are scattered.
-      (several_lefts, several_rights) = (sets[a].cells.count() > 1, sets[b].cells.count() > 1)
-      if sets[at].cells.count() > 1 or not (several_lefts or several_rights) {
-        results = @solve_within(sets[at].cells, :result, operator, sets[a].cells, sets[b].cells)
-        restrict(edit sets, at, results, edit shrunk)
-      }
+      for unknown in [Unknown.result, :left, :right] {
+        invariant only_shrank(old sets, sets) and @keeps_solutions(steps, old sets, sets)
+        invariant only_differ_at(shrunk, old sets, sets)
+          and every earlier in old shrunk { shrunk.has(earlier) }
 
-      prove @keeps_solutions(steps, old sets, sets)
-      if several_lefts {
-        lefts = @solve_within(sets[a].cells, :left, operator, sets[b].cells, sets[at].cells)
-        restrict(edit sets, a, lefts, edit shrunk)
-      }
+        (sought, first, second) = match unknown {
+          :result => (at, a, b)
+          :left => (a, b, at)
+          :right => (b, a, at)
+        }
 
-      prove @keeps_solutions(steps, old sets, sets)
-      if several_rights {
-        rights = @solve_within(sets[b].cells, :right, operator, sets[a].cells, sets[at].cells)
-        restrict(edit sets, b, rights, edit shrunk)
+        // If a set's only cell is impossible, then solving for any other set empties that one. So
+        // there's no need to solve for it too, which is slow if both of the others are scattered.
+        (wanted, x, y) = (sets[sought].cells, sets[first].cells, sets[second].cells)
+        if wanted.count() == 1 and (unknown != :result or x.count() > 1 or y.count() > 1) {
+          continue
+        }
+
+        possible = @solve_again(wanted, unknown, operator, x, y, at, edit memory)
+        restrict(edit sets, sought, possible, edit shrunk)
       }
     }
   }

@@ -74,7 +74,7 @@ fn NumberLine.narrow_precisely<n>(
   claim only_shrank(old sets, sets) and @keeps_solutions_of(equations, system, old sets, sets)
   claim result or @has_no_solution(equations, system, old sets)
 
-  var tried = Map<Size, Choices>(), agenda = Agenda(sets.size)
+  var tried = Map<Size, Choices>(), agenda = Agenda<n>(sets.size)
   loop {
     invariant powers.scale() == @points.positive()
     invariant only_shrank(old sets, sets) and @keeps_solutions_of(equations, system, old sets, sets)
