@@ -347,32 +347,54 @@ fn catch_up<n>(edit trial: [Uncertain<n>], sets: [Uncertain<n>], tried: Size, sh
 
 // The steps that are waiting to be revised, each at most once, and those whose sets have shrunk.
 // All the trials share one, since making it takes time for every step of every equation.
+//
+// A step sits out a turn for each time in a row that it has been revised in vain. Otherwise one
+// that only shares a name with a long loop would be revised in every round.
 type Agenda<n> {
-  waiting: Deque<Size>,
+  waiting: Deque<Turn> = Deque(),
   is_waiting: List<Bool>,
-  shrunk: List<Size>,
-  memory: Memory<n>,
+  times_in_vain: List<Int>,
+  revised_in_vain: List<Size> = [],
+  shrunk: List<Size> = [],
+  memory: Memory<n> = Map(),
 }
 
+data Turn { at: Size, to_sit_out: Int }
+
 fn Agenda.new<n>(step_count: Size) -> Agenda<n> {
-  Agenda { waiting: Deque(), is_waiting: List.filled(step_count, false), shrunk: [], memory: Map() }
+  Agenda { is_waiting: List.filled(step_count, false), times_in_vain: List.filled(step_count, 0) }
 }
 
 fn Agenda.add<n>(edit self, steps: [Size]) {
   for at in steps {
-    if not replace(edit @is_waiting[at], true) { @waiting.push_back(at) }
+    if not replace(edit @is_waiting[at], true) {
+      @waiting.push_back(Turn { at, to_sit_out: @times_in_vain[at] })
+    }
   }
 }
 
 fn Agenda.next<n>(edit self) -> Size? {
-  at = try @waiting.pop_front()
-  @is_waiting[at] = false
-  at
+  loop {
+    Turn { at, to_sit_out } = try @waiting.pop_front()
+    if to_sit_out == 0 {
+      @is_waiting[at] = false
+      return at
+    }
+
+    @waiting.push_back(Turn { at, to_sit_out: to_sit_out - 1 })
+  }
+}
+
+fn Agenda.note<n>(edit self, at: Size, was_in_vain: Bool) {
+  @times_in_vain[at] = if was_in_vain { @times_in_vain[at] + 1 } else { 0 }
+  if @times_in_vain[at] == 1 { @revised_in_vain.push(at) }
 }
 
 fn Agenda.clear<n>(edit self) {
-  for at in @waiting { @is_waiting[at] = false }
+  for turn in @waiting { @is_waiting[turn.at] = false }
+  for at in @revised_in_vain { @times_in_vain[at] = 0 }
   @waiting.clear()
+  @revised_in_vain.clear()
   @shrunk.clear()
 }
 
@@ -402,6 +424,7 @@ fn NumberLine.propagate<n>(
     at = agenda.next() else return true
     seen = agenda.shrunk.size
     @revise(system.steps, at, edit sets, edit agenda.shrunk, edit agenda.memory, edit powers)
+    agenda.note(at, was_in_vain: agenda.shrunk.size == seen)
     for index in seen..agenda.shrunk.size {
       changed = agenda.shrunk[index]
       if sets[changed].is_empty() { return false }

@@ -151,26 +151,27 @@ fn NumberLine.solve_nearby<n>(
   wanted: Cells<n>,
   unknown: Unknown,
   operator: Operator,
-  take a: Cells<n>,
-  take b: Cells<n>,
+  a: Cells<n>,
+  b: Cells<n>,
 ) -> Cells<n> {
-  claim @keeps_possible(result, wanted, unknown, operator, old a, old b)
+  claim @keeps_possible(result, wanted, unknown, operator, a, b)
 
+  var near_a = a, near_b = b
   if is_small(wanted, b) {
-    a = a.intersection(match unknown {
+    near_a = a.intersection(match unknown {
       :left => @solve(:right, operator, wanted, b)
       :right => @solve(:left, operator, wanted, b)
       :result => @solve(:left, operator, b, wanted)
     })
   } else if is_small(wanted, a) {
-    b = b.intersection(match unknown {
+    near_b = b.intersection(match unknown {
       :left => @solve(:result, operator, wanted, a)
       :right => @solve(:result, operator, a, wanted)
       :result => @solve(:right, operator, a, wanted)
     })
   }
 
-  @solve_within(wanted, unknown, operator, a, b)
+  @solve_within(wanted, unknown, operator, near_a, near_b)
 }
 
 // Returns the cells of `wanted` that `solve` gives for a and b.

@@ -1,5 +1,6 @@
-// Narrows equations that go round and round, ruling out a point or two each time. Each call has 10
-// seconds of CPU time.
+// Narrows equations that go round and round, ruling out a point or two each time. The limits are on
+// CPU time. Those of 10 seconds are requirements, and the others are five to ten times what the
+// work takes.
 
 import random
 import sorn { Effort, Equation, Fraction, NumberLine, Uncertain }
@@ -21,7 +22,8 @@ fn all_of<n>(names: Str, set: Uncertain<n>) -> Map<Text, Uncertain<n>> {
 }
 
 // The equations are separated by semicolons. Names that aren't in `expected` may have any answer.
-fn expect_in_time<n>(
+fn expect_within<n>(
+  limit: Duration,
   line: NumberLine<n>,
   effort: Effort,
   equations: Str,
@@ -31,7 +33,7 @@ fn expect_in_time<n>(
   parsed = equations.split(';').map(text => Equation.parse(text))
   start = Clock.monotonic()
   var answer = tasks.isolated(
-    limits: tasks.Limits { cpu: :total(10s) },
+    limits: tasks.Limits { cpu: :total(limit) },
     () => line.narrow(parsed, values, effort),
   ) catch tasks.StopReport(report) {
     Log.line("{effort} narrowing of {equations}: {report}")
@@ -48,14 +50,14 @@ fn expect_in_time<n>(
 
 fn equal_reciprocals(line: NumberLine<512>) {
   (every_x, left) = (all_of("x", line.everything()), without_wholes(line))
-  expect_in_time(line, :quick, "1/x = 1/(x+1)", every_x, all_of("x", left))
+  expect_within(10s, line, :quick, "1/x = 1/(x+1)", every_x, all_of("x", left))
   beyond = line.read("(-inf, -4096) or (4096, inf)")
-  expect_in_time(line, :thorough, "1/x = 1/(x+1)", every_x, all_of("x", beyond))
+  expect_within(10s, line, :thorough, "1/x = 1/(x+1)", every_x, all_of("x", beyond))
 
   var expected = all_of("x y", left)
   expected["z"] = line.reciprocal(left)
   values = all_of("x y z", line.everything())
-  expect_in_time(line, :quick, "y = x + 1; z = 1/x; z = 1/y", values, expected)
+  expect_within(10s, line, :quick, "y = x + 1; z = 1/x; z = 1/y", values, expected)
 }
 
 // Returns one of the forms, with `term` in place of its "_".
@@ -69,7 +71,9 @@ fn one_of(edit rng: random.Rng, forms: [Str], term: Str) -> Text {
 fn any_loop(line: NumberLine<512>) {
   shifts: List<Str> = ["(_ + 1)", "(1 + _)", "(_ - 1)", "-(1 - _)"]
   inverses: List<Str> = ["1/_", "-1/_", "-(1/_)", "1/_ * 1", "0 - 1/_"]
-  others: List<Str> = ["w = _^3", "w^3 = _", "w = _ * v", "w = v - _", "w = _ * (1/_)", "w = -_"]
+  others: List<Str> = [
+    "w = -_^3", "w^3 = _", "w = _ * v", "w = v - _", "w = _ * (1/_)", "w = _ * _",
+  ]
   var rng = random.new(1)
   for other in others {
     shifted = one_of(edit rng, shifts, "x")
@@ -78,7 +82,7 @@ fn any_loop(line: NumberLine<512>) {
     circle = if rng.below(2) == 0 { "{left} = {right}" } else { "z = {right}; {left} = z" }
     equations = "{circle}; {other.replace("_", "x")}"
     values = all_of("v w x z", line.everything())
-    expect_in_time(line, :quick, equations, values, all_of("x", without_wholes(line)))
+    expect_within(20s, line, :quick, equations, values, all_of("x", without_wholes(line)))
   }
 }
 
