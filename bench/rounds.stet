@@ -86,7 +86,26 @@ fn any_loop(line: NumberLine<512>) {
   }
 }
 
+fn different_units(line: NumberLine<64>) {
+  apart = "1000*a = 1000*b + 1000; a = b"
+  (everywhere, bounded) =
+    (all_of("a b", line.everything()), all_of("a b", line.read("[-500, 500]")))
+  expect_within(10s, line, :precise, apart, everywhere, all_of("a b", without_wholes(line)))
+  expect_within(10s, line, :precise, apart, bounded, none)
+  expect_within(
+    10s,
+    line,
+    :precise,
+    "1000*a + 1000*b = 5000; 1000*a + 1000*b = 6000",
+    bounded,
+    none,
+  )
+}
+
 fn main() {
+  line = whole_line<64>()
+  different_units(line)
+
   large = whole_line<512>()
   equal_reciprocals(large)
   any_loop(large)
