@@ -102,9 +102,37 @@ fn different_units(line: NumberLine<64>) {
   )
 }
 
+// One equation says that a is 1 more than b, in units that are beyond the line, and the others that
+// they're equal. From a hole at 0, that rules out each whole number, and from a range, all of it.
+fn any_disagreement(line: NumberLine<64>) {
+  differences: List<Str> = [
+    "_*a - _*b = _",
+    "_*b + _*u = a*_",
+    "a/_ - b/_ = 1/_",
+    "-_*b = _ - _*a",
+    "a + _ = b + _ + 1",
+    "(_*a - _*b)^3 = _^3",
+  ]
+
+  equalities: List<Str> = ["a = b", "_*b = _*a", "b = c; c = a", "a = b; c = a*w"]
+  var rng = random.new(2)
+  for index, difference in differences {
+    unit = "{1_000 + rng.below(1_000_000)}"
+    equations = "{difference}; {equalities[index % equalities.size]}".replace("_", unit)
+    var values = all_of("a b c", line.read("(-inf, 0) or (0, inf)"))
+    values["u"] = line.read("1")
+    values["w"] = line.read("[1, 512]")
+    expect_within(20s, line, :precise, equations, values, all_of("a b", without_wholes(line)))
+    values["a"] = line.read("[{-400 - rng.below(100)}, {400 + rng.below(100)}]")
+    values["c"] = line.everything()
+    expect_within(20s, line, :precise, equations, values, none)
+  }
+}
+
 fn main() {
   line = whole_line<64>()
   different_units(line)
+  any_disagreement(line)
 
   large = whole_line<512>()
   equal_reciprocals(large)
