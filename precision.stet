@@ -43,15 +43,7 @@ fn NumberLine.tightened<n>(
   }
 
   exact = combinations.outcome(@points, steps, choices) else return ordinary
-  var cells = Cells<n>.empty()
-  runs = exact.values.runs(@points)
-  for done, run in runs {
-    invariant every cell: Int {
-      cells.holds(cell) == any earlier in runs[..done] { earlier.has(cell) }
-    }
-
-    cells.add(run)
-  }
+  cells = Cells<n>.of_runs(exact.values.runs(@points))
 
   // The ordinary result already has all of this. Starting from it lets that be proved.
   Uncertain {
@@ -90,8 +82,8 @@ fn NumberLine.narrow_precisely<n>(
   }
 }
 
-// Revises each equation until none removes a cell. `tried` has the choices that each was last
-// revised with, since it would remove nothing more from those.
+// Revises each equation until none removes a cell. `tried` has the latest choices for each
+// from which it would remove nothing more.
 fn NumberLine.try_combinations<n>(
   self,
   equations: [Equation],
@@ -112,8 +104,18 @@ fn NumberLine.try_combinations<n>(
 
       choices = @choices(equation.steps, system, sets)
       if tried.get(index) == choices { continue }
-      if not @revise_precisely(equation.steps, choices, system, edit sets) { return false }
-      tried[index] = choices
+
+      // A step that's too large for some sets may not be for smaller ones, or the other way round.
+      // Then nothing can be learned from the last time, and what it leaves has to be tried again.
+      always_fits = combinations.always_fits(equation.steps)
+      doubts = if always_fits and tried.get(index) is some(last) {
+        combinations.doubted<n>(@points, equation.steps, last, choices)
+      } else {
+        none
+      }
+
+      if not @revise_precisely(equation.steps, choices, doubts, system, edit sets) { return false }
+      tried[index] = if always_fits { @choices(equation.steps, system, sets) } else { choices }
       is_settled = false
     }
 
@@ -140,11 +142,12 @@ fn NumberLine.choices<n>(self, steps: [Step], system: System, sets: [Uncertain<n
 }
 
 // Keeps the cells that are in some combination whose two sides share a number. Returns false if
-// there's no such combination.
+// there's no such combination. If there are `doubts`, all the other cells are known to be in one.
 fn NumberLine.revise_precisely<n>(
   self,
   steps: [Step],
   choices: Choices,
+  doubts: Map<Text, Cells<n>>?,
   system: System,
   edit sets: [Uncertain<n>],
 ) -> Bool {
@@ -170,7 +173,12 @@ fn NumberLine.revise_precisely<n>(
     }
 
     at = system.named[name]
-    ruled_out = combinations.ruled_out(@points, steps, choices, name, sets[at].cells)
+    ruled_out = if doubts is some(cells) {
+      combinations.ruled_out_again(@points, steps, choices, name, cells[name])
+    } else {
+      combinations.ruled_out(@points, steps, choices, name, sets[at].cells)
+    }
+
     sets[at].cells = sets[at].cells.without(ruled_out)
     if sets[at].is_empty() { return false }
   }

@@ -5,7 +5,7 @@
 // combinations, and usually more. So a block is skipped if even that would add nothing, and is
 // otherwise halved until it's one combination.
 
-part proofs/combinations
+part doubts, proofs/combinations
 
 import ./cells { Cells, Run }
 import ./exact { Exponent }

@@ -14,7 +14,7 @@ pub spec fn Exact.value(self) -> Rational {
 }
 
 // The most that a numerator or a denominator may have, in lowest terms.
-const max_bits = 8_192
+pub const max_bits = 8_192
 
 // Only 0, 1 and -1 have higher powers that fit.
 pub type Exponent = Int where 1 <= it <= max_bits

@@ -27,6 +27,23 @@ pub fn Cells.run_list<n>(self) -> List<Run> {
   runs
 }
 
+pub fn Cells.of_runs<n>(runs: [Run]) -> Cells<n> {
+  claim every cell: Int {
+    result.holds(cell) == any run in runs { run.has(cell) }
+  }
+
+  var cells = Cells<n>.empty()
+  for done, run in runs {
+    invariant every cell: Int {
+      cells.holds(cell) == any earlier in runs[..done] { earlier.has(cell) }
+    }
+
+    cells.add(run)
+  }
+
+  cells
+}
+
 pub fn Cells.run_count<n>(self) -> Int {
   var edges = 0, carry: u64 = 0
   for word in @words {

@@ -57,3 +57,28 @@ test "quick narrowing of a loop leaves what its operations do in turn" (seed: u6
   expect fixture.line.narrow(equations, values, :quick)
     == one_at_a_time(fixture, equations, values, :quick)
 }
+
+test "precise narrowing of a loop leaves what thorough and each equation do in turn" (seed: u64) {
+  fixture = Fixture<4>(List.filled_by(31, i => ratio(i + 2)))
+  var rng = random.new(seed)
+  shift = ["99*y = 99*x + 99*d", "99*d - 99*x = 99*y", "x + 99 - y = 99 + d"][rng.below(3)]
+  back = ["y = x", "99*y = -99*x", "99*y^2 = 99*x^2"][rng.below(3)]
+  other = ["99*z = 99*x*d", "99/z = 99/y", "99*x*x = 99*x + 99*z", "d = d"][rng.below(4)]
+  equations = [shift, back, other].map(text => Equation.parse(text))
+  values = any_values(edit rng, fixture)
+  expect fixture.line.narrow(equations, values, :precise)
+    == precisely_in_turn(fixture, equations, values)
+}
+
+fn precisely_in_turn<n>(
+  fixture: Fixture<n>,
+  equations: [Equation],
+  take values: Values<n>,
+) -> Values<n>? {
+  loop {
+    before = values
+    values =
+      try one_at_a_time(fixture, equations, try fixture.line.narrow(equations, values), :precise)
+    if values == before { return values }
+  }
+}
