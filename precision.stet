@@ -94,6 +94,13 @@ fn NumberLine.try_combinations<n>(
   claim only_shrank(old sets, sets) and @keeps_solutions_of(equations, system, old sets, sets)
   claim result or @has_no_solution(equations, system, old sets)
 
+  // A step that's too large for some sets may not be for smaller ones, or the other way round. So
+  // what its equation keeps can depend on the order, and says nothing about the next time.
+  always_fits = equations.map(equation => combinations.always_fits(equation.steps))
+  may_reorder = not always_fits.has(false)
+
+  // The equations that were slow last time wait until the quick ones have gone all their rounds.
+  var is_quick = List.filled(equations.size, false), only_quick = false
   loop {
     invariant only_shrank(old sets, sets) and @keeps_solutions_of(equations, system, old sets, sets)
 
@@ -102,24 +109,29 @@ fn NumberLine.try_combinations<n>(
       invariant only_shrank(old sets, sets)
         and @keeps_solutions_of(equations, system, old sets, sets)
 
+      if only_quick and not is_quick[index] { continue }
       choices = @choices(equation.steps, system, sets)
       if tried.get(index) == choices { continue }
 
-      // A step that's too large for some sets may not be for smaller ones, or the other way round.
-      // Then nothing can be learned from the last time, and what it leaves has to be tried again.
-      always_fits = combinations.always_fits(equation.steps)
-      doubts = if always_fits and tried.get(index) is some(last) {
+      doubts = if always_fits[index] and tried.get(index) is some(last) {
         combinations.doubted<n>(@points, equation.steps, last, choices)
       } else {
         none
       }
 
       if not @revise_precisely(equation.steps, choices, doubts, system, edit sets) { return false }
-      tried[index] = if always_fits { @choices(equation.steps, system, sets) } else { choices }
+      tried[index] = if always_fits[index] {
+        @choices(equation.steps, system, sets)
+      } else {
+        choices
+      }
+
+      is_quick[index] = doubts is some(all) and all.all((_, cells) => cells.count() <= 64)
       is_settled = false
     }
 
-    if is_settled { return true }
+    if is_settled and not only_quick { return true }
+    only_quick = may_reorder and not is_settled
   }
 }
 

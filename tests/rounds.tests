@@ -58,7 +58,8 @@ test "quick narrowing of a loop leaves what its operations do in turn" (seed: u6
     == one_at_a_time(fixture, equations, values, :quick)
 }
 
-test "precise narrowing of a loop leaves what thorough and each equation do in turn" (seed: u64) {
+test "precise narrowing of a loop leaves what thorough and each equation do in turn" {
+  seed = u64(each(0..32))
   fixture = Fixture<4>(List.filled_by(31, i => ratio(i + 2)))
   var rng = random.new(seed)
   shift = ["99*y = 99*x + 99*d", "99*d - 99*x = 99*y", "x + 99 - y = 99 + d"][rng.below(3)]
