@@ -137,8 +137,24 @@ fn any_unrelated_equations(line: Line) {
   }
 }
 
+// Each name is 1 more than the last. The limit is a requirement.
+fn chain(line: Line, size: Int) {
+  equations = List.filled_by(size - 1, i => "x{i + 1} = x{i} + 1").join("; ")
+  values = all_of(List.filled_by(size, i => "x{i}").join(" "), line.read("[1, {highest}]"))
+  var expected = Values()
+  for i in 0..size {
+    expected["x{i}"] = line.read("[{i + 1}, {highest - size + i + 1}]")
+  }
+
+  if narrow_within(10s, line, equations, values) != expected {
+    panic("a chain left the wrong values")
+  }
+}
+
 fn main() {
   line = NumberLine<64>(List.filled_by(highest - 1, i => Fraction(i + 2)))
+  chain(line, 100)
+  chain(line, 300)
   any_unrelated_equations(line)
   many_equations(line)
   any_three_names(line)
