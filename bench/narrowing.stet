@@ -151,10 +151,40 @@ fn chain(line: Line, size: Int) {
   }
 }
 
+// Nothing can be learned by trying cells along these chains, so doing that mustn't take long. B is
+// the name after A. The first links are exact, and may also close into a ring.
+fn any_chain(line: Line) {
+  exact: List<Str> = ["B = A + 1", "A = B - d", "B - A = 1; A + 1 = B"]
+  widened: List<Str> = ["B = A + 1/2", "B = A * r", "B / A = 1.001", "B = A + e", "B^2 = A^2 + 1"]
+  var rng = random.new(3)
+  for index, link in exact + widened {
+    size = 250 + rng.below(100)
+    var equations = List<Text>(), values = Values()
+    for i in 0..size {
+      equations.push(link.replace("A", "x{i}").replace("B", "x{i + 1}").replace("e", "e{i}"))
+      values["x{i}"] = line.read("[1, {highest}]")
+      values["e{i}"] = line.read("[1/2, 1]")
+    }
+
+    values["x{size}"] = values["x0"]
+    values["d"] = line.read("1")
+    values["r"] = line.read("1.001")
+    if index < exact.size { equations.push("x{size} - x0 = {size}") }
+    if rng.below(2) == 0 { rng.shuffle(edit equations) }
+
+    text = equations.join("; ")
+    quick = line.narrow(text.split(';').map(one => Equation.parse(one)), values, :quick)
+    if quick is none or narrow_within(20s, line, text, values) != quick {
+      panic("a chain left the wrong values")
+    }
+  }
+}
+
 fn main() {
   line = NumberLine<64>(List.filled_by(highest - 1, i => Fraction(i + 2)))
   chain(line, 100)
   chain(line, 300)
+  any_chain(line)
   any_unrelated_equations(line)
   many_equations(line)
   any_three_names(line)
