@@ -277,60 +277,125 @@ fn NumberLine.try_each_cell<n>(
   claim only_shrank(old sets, sets) and @keeps_solutions(system.steps, old sets, sets)
   claim result or every numbers: Numbers { not @has_values(old sets, system.steps, numbers) }
 
-  // Between trials, `trial` is the same as `sets`.
-  var trial = copy sets, agenda = Agenda<n>(sets.size)
+  found = clusters.of(system.steps, sets.map(set => set.cells.count() == 1))
+  var agenda = Agenda<n>(sets.size), names = system.named.values()
+  var trials = Trials { sets: copy sets, agenda: Agenda<n>(sets.size) }
+  trials.agenda.clusters = found.of_step
   loop {
-    invariant trial == sets and powers.scale() == @points.positive()
+    invariant trials.sets == sets and powers.scale() == @points.positive()
     invariant only_shrank(old sets, sets) and @keeps_solutions(system.steps, old sets, sets)
 
     var has_shrunk = false
-    for _, at in system.named {
-      invariant trial == sets and powers.scale() == @points.positive()
+    for at in names {
+      invariant trials.sets == sets and powers.scale() == @points.positive()
       invariant only_shrank(old sets, sets) and @keeps_solutions(system.steps, old sets, sets)
 
-      var ruled_out = Cells<n>.empty()
-      for cell in -@points.last_cell()..@points.last_cell() + 1 {
-        invariant trial == sets and powers.scale() == @points.positive()
+      var left = sets[at].cells
+      for cluster in found.loops[at] {
+        invariant trials.sets == sets and powers.scale() == @points.positive()
         invariant every numbers: Numbers {
           if @has_values(sets, system.steps, numbers)
               and true_value(system.steps, at, numbers) is some(x) {
-            not ruled_out.holds(@points.cell(x))
+            left.holds(@points.cell(x))
           }
         }
 
-        if not sets[at].cells.has(cell) { continue }
-        trial[at].cells = Cells<n>.of(Run.single(cell))
-        prove every numbers: Numbers {
-          if @has_values(sets, system.steps, numbers)
-              and true_value(system.steps, at, numbers) is some(x)
-              and @points.cell(x) == cell {
-            @has_values(trial, system.steps, numbers)
-          }
-        }
-
-        if not @propagate(system, edit trial, system.affected[at], edit agenda, edit powers) {
-          ruled_out.add(Run.single(cell))
-        }
-
-        catch_up(edit trial, sets, at, agenda.shrunk)
+        left = left.without(@refuted(system, sets, at, left, cluster, edit trials, edit powers))
       }
 
-      if ruled_out.is_empty() { continue }
+      if left == sets[at].cells { continue }
 
       // They go together, since one hole that passes around the equations can leave hundreds.
       spec before = sets
-      sets[at].cells = sets[at].cells.without(ruled_out)
+      sets[at].cells = sets[at].cells.intersection(left)
       prove @keeps_solutions(system.steps, before, sets)
       if not @propagate(system, edit sets, system.affected[at], edit agenda, edit powers) {
         return false
       }
 
-      catch_up(edit trial, sets, at, agenda.shrunk)
+      catch_up(edit trials.sets, sets, at, agenda.shrunk)
+      trials.forget(found.loops[at])
+      for changed in agenda.shrunk { trials.forget(found.loops[changed]) }
       has_shrunk = true
     }
 
     if not has_shrunk { return true }
+
+    // What's learned at either end of a chain then takes just one pass to reach the other.
+    names.reverse()
   }
+}
+
+// Between trials, `sets` is the same as the real ones. For each cluster, `passed` has the cells of
+// each name that are known to pass there, until one of the cluster's sets shrinks.
+type Trials<n> {
+  sets: List<Uncertain<n>>,
+  agenda: Agenda<n>,
+  passed: Map<Size, Map<Size, Cells<n>>> = Map(),
+}
+
+fn Trials.forget<n>(edit self, changed_clusters: [Size]) {
+  claim @sets == old @sets
+
+  for cluster in changed_clusters { _ = @passed.swap_remove(cluster) }
+}
+
+// Returns those of a name's cells that empty a set of this cluster when they're its only cell.
+fn NumberLine.refuted<n>(
+  self,
+  system: System,
+  sets: [Uncertain<n>],
+  at: Size,
+  cells: Cells<n>,
+  cluster: Size,
+  edit trials: Trials<n>,
+  edit powers: Powers,
+) -> Cells<n> {
+  proved require trials.sets == sets and powers.scale() == @points.positive()
+  claim trials.sets == sets and powers.scale() == @points.positive()
+  claim every numbers: Numbers {
+    if @has_values(sets, system.steps, numbers)
+        and true_value(system.steps, at, numbers) is some(x) {
+      not result.holds(@points.cell(x))
+    }
+  }
+
+  edit passed = trials.passed.get_or_insert(cluster, Map())
+  untried = cells.without(passed.get_or_insert(at, Cells<n>.empty()))
+  if untried.is_empty() { return untried }
+
+  trials.agenda.only_cluster = cluster
+  var ruled_out = Cells<n>.empty()
+  span = untried.span()
+  for cell in span.first..span.last + 1 {
+    invariant trials.sets == sets and powers.scale() == @points.positive()
+    invariant every numbers: Numbers {
+      if @has_values(sets, system.steps, numbers)
+          and true_value(system.steps, at, numbers) is some(x) {
+        not ruled_out.holds(@points.cell(x))
+      }
+    }
+
+    if not untried.has(cell) { continue }
+    trials.sets[at].cells = Cells<n>.of(Run.single(cell))
+    prove every numbers: Numbers {
+      if @has_values(sets, system.steps, numbers)
+          and true_value(system.steps, at, numbers) is some(x)
+          and @points.cell(x) == cell {
+        @has_values(trials.sets, system.steps, numbers)
+      }
+    }
+
+    if @propagate(system, edit trials.sets, system.affected[at], edit trials.agenda, edit powers) {
+      passed[at].add(Run.single(cell))
+    } else {
+      ruled_out.add(Run.single(cell))
+    }
+
+    catch_up(edit trials.sets, sets, at, trials.agenda.shrunk)
+  }
+
+  ruled_out
 }
 
 // Copies only the sets that may differ, so that a trial's cost doesn't grow with the equations that
@@ -357,6 +422,9 @@ type Agenda<n> {
   revised_in_vain: List<Size> = [],
   shrunk: List<Size> = [],
   memory: Memory<n> = Map(),
+  // A trial only revises the steps of one cluster.
+  clusters: List<Size> = [],
+  only_cluster: Size? = none,
 }
 
 data Turn { at: Size, to_sit_out: Int }
@@ -367,6 +435,7 @@ fn Agenda.new<n>(step_count: Size) -> Agenda<n> {
 
 fn Agenda.add<n>(edit self, steps: [Size]) {
   for at in steps {
+    if @only_cluster is some(cluster) and @clusters[at] != cluster { continue }
     if not replace(edit @is_waiting[at], true) {
       @waiting.push_back(Turn { at, to_sit_out: @times_in_vain[at] })
     }

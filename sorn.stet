@@ -14,6 +14,7 @@ part proofs/powers
 
 import scan
 import ./core/cells { Cells, Run, highest_cell, zero }
+import ./core/clusters
 import ./core/combinations { Choices }
 import ./core/decimals { Places, max_places }
 import ./core/fraction

@@ -237,11 +237,11 @@ fn tried_piece_by_piece(
   var left = values
   loop {
     before = left
-    for name in Name.all {
-      left[name.name] = fixture.set(fixture.pieces.filter(piece => {
+    for name, _ in before {
+      left[name] = fixture.set(fixture.pieces.filter(piece => {
         var trial = copy before
-        trial[name.name] = line.intersection(before[name.name], fixture.set([piece]))
-        line.narrow(equations, trial, :quick) is not none
+        trial[name] = line.intersection(before[name], fixture.set([piece]))
+        not trial[name].is_empty() and line.narrow(equations, trial, :quick) is not none
       }))
     }
 
@@ -263,6 +263,36 @@ test "thorough narrowing leaves just the pieces that quick narrowing can't refut
   texts = sides.map(moves => plant(moves, [ratio(2), ratio(3), ratio(5)]).text)
   equations = [Equation.parse("{texts[0]} = y"), Equation.parse("{texts[1]} = z - {texts[2]}")]
   expect fixture.line.narrow(equations, values) == tried_piece_by_piece(fixture, equations, values)
+}
+
+const some_sets = "(-inf, inf); [-5, 5]; (0, 5]; -2 or -1 or 1 or 2 or 3 or 4; [1, 4]; 1; (1, 2)"
+
+const some_links =
+  "A = B + C; A*B = C; A = -B; A = B + 1; A*A - A = B; A^2 = B; A^65 = B; A/B = C - 1"
+
+fn one_of(edit rng: random.Rng, choices: Str) -> Text {
+  all = choices.split(';').list()
+  all[rng.below(all.size)]
+}
+
+test "trials leave the same pieces in any chain, ring or tree of equations" (seed: u64) {
+  fixture = Fixture<1>([ratio(2), ratio(3), ratio(4), ratio(5)])
+  line = fixture.line
+  var rng = random.new(seed)
+  for _ in 0..10 {
+    var values = Map<Text, Uncertain<1>>(), equations = List<Equation>()
+    for i in 0..7 { values["x{i}"] = line.read(one_of(edit rng, some_sets)) }
+
+    // An equation is left out if it would leave nothing to try.
+    for _ in 0..2 + rng.below(8) {
+      var text = one_of(edit rng, some_links)
+      for letter in ["A", "B", "C"] { text = text.replace(letter, "x{rng.below(7)}") }
+      equations.push(Equation.parse(text))
+      if line.narrow(equations, values, :quick) is none { _ = equations.pop() }
+    }
+
+    expect line.narrow(equations, values) == tried_piece_by_piece(fixture, equations, values)
+  }
 }
 
 test "a flag is passed to every name in the equations, and changes no value" (
