@@ -388,6 +388,14 @@ fn NumberLine.refuted<n>(
 
     if @propagate(system, edit trials.sets, system.affected[at], edit trials.agenda, edit powers) {
       passed[at].add(Run.single(cell))
+
+      // If that left another name just one cell, then its trial would end with the same sets or
+      // more.
+      for other in trials.agenda.shrunk {
+        if system.steps[other] is :named(_) and trials.sets[other].cells.count() == 1 {
+          passed.get_or_insert(other, Cells<n>.empty()).add(trials.sets[other].cells.span())
+        }
+      }
     } else {
       ruled_out.add(Run.single(cell))
     }
