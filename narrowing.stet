@@ -559,6 +559,13 @@ fn NumberLine.revise<n>(
         }
 
         possible = @solve_again(wanted, unknown, operator, x, y, at, edit memory)
+        prove every numbers: Numbers {
+          if @has_values(sets, steps, numbers)
+              and true_value(steps, sought, numbers) is some(value) {
+            possible.holds(@points.cell(value))
+          }
+        }
+
         restrict(edit sets, sought, possible, edit shrunk)
       }
     }

@@ -21,7 +21,7 @@ spec fn Unknown.can_be_in(
   }
 }
 
-// True if `kept` has each cell of `wanted` that the unknown can be in, and no other such cell.
+// True if `kept` is a part of `wanted`, and has each of its cells that the unknown can be in.
 spec fn NumberLine.keeps_possible<n>(
   self,
   kept: Cells<n>,
@@ -31,7 +31,7 @@ spec fn NumberLine.keeps_possible<n>(
   a: Cells<n>,
   b: Cells<n>,
 ) -> Bool {
-  every i: Int {
+  (every cell: Int { wanted.holds(cell) or not kept.holds(cell) }) and every i: Int {
     every j: Int {
       every cell: Int {
         if a.holds(i) and b.holds(j) and unknown.can_be_in(cell, @points, operator, i, j) {
@@ -79,10 +79,28 @@ fn NumberLine.apply_quickly<n>(
 
   if a.cells.run_count() <= b.cells.run_count() { return @apply(operator, a, b) }
   match operator {
-    :add | :multiply => @apply(operator, b, a)
-    :subtract => @add(@negate(b), a)
-    :divide => @multiply(@reciprocal(b), a)
+    :add | :multiply => @apply_swapped(operator, a, b)
+    :subtract => @apply_swapped(:add, a, @negate(b))
+    :divide => @apply_swapped(:multiply, a, @reciprocal(b))
   }
+}
+
+fn NumberLine.apply_swapped<n>(
+  self,
+  operator: Operator,
+  a: Uncertain<n>,
+  b: Uncertain<n>,
+) -> Uncertain<n> {
+  require operator is :add | :multiply
+  claim every x: Rational {
+    every y: Rational {
+      if @has(a, x) and @has(b, y) and operator.of(x, y) is some(z) { @has(result, z) }
+    }
+  } by {
+    prove operator.of(x, y) == operator.of(y, x)
+  }
+
+  @apply(operator, b, a)
 }
 
 // Each cell of `found` is one that `solve` gives for a and b.
@@ -169,6 +187,21 @@ fn NumberLine.solve_nearby<n>(
       :right => @solve(:result, operator, a, wanted)
       :result => @solve(:right, operator, a, wanted)
     })
+  }
+
+  prove every i: Int {
+    every j: Int {
+      every cell: Int {
+        if a.holds(i)
+            and b.holds(j)
+            and wanted.holds(cell)
+            and unknown.can_be_in(cell, @points, operator, i, j) {
+          near_a.holds(i) and near_b.holds(j)
+        }
+      }
+    }
+  } by {
+    cases unknown
   }
 
   @solve_within(wanted, unknown, operator, near_a, near_b)

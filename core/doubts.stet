@@ -129,10 +129,35 @@ fn reach<n>(
   // A name that isn't in the block takes its whole set, and one that is has its holes filled.
   others = if others_are_scattered(steps, choices, from, to) { copy spans } else { Block() }
   var cells = Cells<n>.empty()
-  for run in runs {
+  for done, run in runs {
+    invariant every numbers: Numbers {
+      if is_solved(steps, numbers)
+          and allows(line, choices, numbers)
+          and numbers.named.get(from) is some(x)
+          and (any earlier in runs[..done] { earlier.has(line.cell(x)) })
+          and numbers.named.get(to) is some(y) {
+        cells.holds(line.cell(y))
+      }
+    }
+
+    spec before = cells
     var parts = Deque<Run>()
     parts.push_back(spans[to])
     while parts.pop_front() is some(part) {
+      invariant every cell: Int {
+        if before.holds(cell) { cells.holds(cell) }
+      }
+
+      invariant every numbers: Numbers {
+        if is_solved(steps, numbers)
+            and allows(line, choices, numbers)
+            and numbers.named.get(from) is some(x)
+            and run.has(line.cell(x))
+            and numbers.named.get(to) is some(y) {
+          cells.holds(line.cell(y)) or any waiting in parts { waiting.has(line.cell(y)) }
+        }
+      }
+
       var block = copy others
       block[from] = run
       block[to] = part
