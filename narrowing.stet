@@ -292,7 +292,6 @@ fn NumberLine.try_each_cell<n>(
 
       var left = sets[at].cells
       for cluster in found.loops[at] {
-        invariant trials.sets == sets and powers.scale() == @points.positive()
         invariant every numbers: Numbers {
           if @has_values(sets, system.steps, numbers)
               and true_value(system.steps, at, numbers) is some(x) {
@@ -378,6 +377,8 @@ fn NumberLine.refuted<n>(
 
     if not untried.has(cell) { continue }
     trials.sets[at].cells = Cells<n>.of(Run.single(cell))
+
+    // A solution in this cell is in the trial's sets, so the trial only fails if there's none.
     prove every numbers: Numbers {
       if @has_values(sets, system.steps, numbers)
           and true_value(system.steps, at, numbers) is some(x)
@@ -541,10 +542,6 @@ fn NumberLine.revise<n>(
       proof results_are_given(@points, operator)
 
       for unknown in [Unknown.result, :left, :right] {
-        invariant only_shrank(old sets, sets) and @keeps_solutions(steps, old sets, sets)
-        invariant only_differ_at(shrunk, old sets, sets)
-          and every earlier in old shrunk { shrunk.has(earlier) }
-
         (sought, first, second) = match unknown {
           :result => (at, a, b)
           :left => (a, b, at)

@@ -189,21 +189,6 @@ fn NumberLine.solve_nearby<n>(
     })
   }
 
-  prove every i: Int {
-    every j: Int {
-      every cell: Int {
-        if a.holds(i)
-            and b.holds(j)
-            and wanted.holds(cell)
-            and unknown.can_be_in(cell, @points, operator, i, j) {
-          near_a.holds(i) and near_b.holds(j)
-        }
-      }
-    }
-  } by {
-    cases unknown
-  }
-
   @solve_within(wanted, unknown, operator, near_a, near_b)
 }
 

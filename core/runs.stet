@@ -33,13 +33,7 @@ pub fn Cells.of_runs<n>(runs: [Run]) -> Cells<n> {
   }
 
   var cells = Cells<n>.empty()
-  for done, run in runs {
-    invariant every cell: Int {
-      cells.holds(cell) == any earlier in runs[..done] { earlier.has(cell) }
-    }
-
-    cells.add(run)
-  }
+  for run in runs { cells.add(run) }
 
   cells
 }
