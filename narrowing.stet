@@ -277,10 +277,15 @@ fn NumberLine.try_each_cell<n>(
   claim only_shrank(old sets, sets) and @keeps_solutions(system.steps, old sets, sets)
   claim result or every numbers: Numbers { not @has_values(old sets, system.steps, numbers) }
 
-  found = clusters.of(system.steps, sets.map(set => set.cells.count() == 1))
-  var agenda = Agenda<n>(sets.size), names = system.named.values()
+  found = clusters.of(system.steps, sets.map(set => set.cells))
+  var agenda = Agenda<n>(sets.size)
   var trials = Trials { sets: copy sets, agenda: Agenda<n>(sets.size) }
   trials.agenda.clusters = found.of_step
+
+  // Cheap trials go first, since they may leave little for the others to do. Later passes go back
+  // and forth, so that what's learned at either end of a chain takes just one to reach the other.
+  var in_turn = system.named.values()
+  var names = in_turn.sorted_by(at => found.lowest_cost(at))
   loop {
     invariant trials.sets == sets and powers.scale() == @points.positive()
     invariant only_shrank(old sets, sets) and @keeps_solutions(system.steps, old sets, sets)
@@ -319,9 +324,8 @@ fn NumberLine.try_each_cell<n>(
     }
 
     if not has_shrunk { return true }
-
-    // What's learned at either end of a chain then takes just one pass to reach the other.
-    names.reverse()
+    in_turn.reverse()
+    names = copy in_turn
   }
 }
 

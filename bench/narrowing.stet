@@ -180,11 +180,21 @@ fn any_chain(line: Line) {
   }
 }
 
+// The first equation is slow to try, and it's the last one that has no solution.
+fn refuted_elsewhere(line: Line) {
+  var values = all_of("x y z w", whole_numbers(line))
+  values["u"] = line.everything()
+  if narrow_within(1s, line, "x + y - x = y + z - w; x = u; u * u = -1", values) is not none {
+    panic("a negative square was kept")
+  }
+}
+
 fn main() {
   line = NumberLine<64>(List.filled_by(highest - 1, i => Fraction(i + 2)))
   chain(line, 100)
   chain(line, 300)
   any_chain(line)
+  refuted_elsewhere(line)
   any_unrelated_equations(line)
   many_equations(line)
   any_three_names(line)

@@ -6,14 +6,21 @@
 // cell that's left by passing whole sets through would pass its trial.
 
 import graph { Graph }
+import ./cells { Cells }
 import ./syntax { Step }
 
 // `of_step` numbers each operation's cluster. `loops` lists, for each step, the clusters that use
-// it and have a loop, with the smallest first.
-pub data Clusters { of_step: List<Size>, loops: List<List<Size>> }
+// it and have a loop, with the cheapest first. A trial's cost goes by the runs in its cluster's
+// sets.
+pub data Clusters { of_step: List<Size>, loops: List<List<Size>>, costs: List<Int> }
 
-// A step that's fixed has just one cell. It passes nothing on, so it's no link.
-pub fn of(steps: [Step], is_fixed: [Bool]) -> Clusters {
+pub fn Clusters.lowest_cost(self, at: Size) -> Int {
+  if @loops[at].first() is some(cluster) { @costs[cluster] } else { 0 }
+}
+
+pub fn of<n>(steps: [Step], sets: [Cells<n>]) -> Clusters {
+  // A step with just one cell passes nothing on, so it's no link.
+  is_fixed = sets.map(cells => cells.count() == 1)
   var links = List<Link>()
   for user, step in steps {
     for operand in operands(step) {
@@ -25,12 +32,12 @@ pub fn of(steps: [Step], is_fixed: [Bool]) -> Clusters {
 
   // A cluster has a loop if it uses some step twice.
   var uses = Set<(Size, Size)>(), has_loop = List.filled(steps.size, false)
-  var sizes = List.filled(steps.size, 0)
+  var costs = List.filled(steps.size, 0)
   for link in links {
     cluster = of_step[link.user]
     if uses.has((cluster, link.operand)) { has_loop[cluster] = true }
     uses.add((cluster, link.operand))
-    sizes[cluster] += 1
+    costs[cluster] += sets[link.operand].run_count()
   }
 
   var loops = List.filled(steps.size, List<Size>())
@@ -38,8 +45,8 @@ pub fn of(steps: [Step], is_fixed: [Bool]) -> Clusters {
     if has_loop[cluster] { loops[operand].push(cluster) }
   }
 
-  for edit list in loops { list.sort_by(cluster => sizes[cluster]) }
-  Clusters { of_step, loops }
+  for edit list in loops { list.sort_by(cluster => costs[cluster]) }
+  Clusters { of_step, loops, costs }
 }
 
 data Link { user: Size, operand: Size }
