@@ -1,10 +1,7 @@
 # Notes
 
 ## Open questions about the spec
-- The ticket for decimals says that a number is rounded, but not which way, or what bracket it then
-  gets. Rounding to the nearest would lose true results, so it's done as rule 10 says.
-- Should ranges that only touch in decimals be joined? The ticket joins those that share a number,
-  so these stay apart: with 0 places, `1 or [4/3, 5/3]` is `1 or (1, 2)`, and not `[1, 2)`.
+None.
 
 ## Rules that must always hold
 1. Every possible true result is in the set that comes back.
@@ -30,6 +27,7 @@
 10. A set's text in decimals holds every number of the set. An end that fits in the places is written
     exactly, however large it is, and keeps its bracket. Any other end moves outward to the next
     number that fits, and is open there, so the point 1/3 is `(0.33, 0.34)`.
+11. A program that adds the package as README.md says can be released, whichever calls it uses.
 
 Rules 8 and 9 needn't hold where a power is above 64, or an end has more than 8,192 bits above or
 below in lowest terms. The others always do, and a huge power never hangs or runs out of memory.
@@ -38,11 +36,14 @@ below in lowest terms. The others always do, and a huge power never hangs or run
 - Infinity isn't a value. A set holds only real numbers, and the two outermost gaps have no end. So
   1/0 adds no value to a result, and only raises the flag.
 - 1 and -1 are always points, like 0, even if the caller doesn't choose them.
-- Narrowing removes values that make an equation divide by zero, and raises no flag for them.
-- Narrowing has no limit on its work, and `:thorough` is the default. Nor has precise evaluation.
+- A value that makes an equation divide by zero is no solution, and raises no flag. Narrowing may
+  keep it, like any other value that it can't rule out.
+- Narrowing has no limit on its work, and never gives up early to save time. Nor does precise
+  evaluation. Narrowing's default effort is `:thorough`.
 - `evaluate` gives the ordinary answer for both `:quick` and `:thorough`. It does for `:precise` too
   if a name in the formula has an empty set, or a combination is too large to work out. That's one
-  with an end of more than 8,192 bits, or a power above the 8,192nd. Other powers above 64 are exact.
+  with an end of more than 8,192 bits, and may be one with a power above the 8,192nd. Other powers
+  above 64 are exact.
 - Precise narrowing counts a combination that's too large to work out as a possible solution.
 - A range that holds no number, such as [2, 1] or (1, 1), is refused.
 - In a list of fractions every comma separates two, so "1,000" is 1 and 0. A number that's written
@@ -56,5 +57,6 @@ below in lowest terms. The others always do, and a huge power never hangs or run
   fraction 2/3, while x * 2/3 multiplies and then divides.
 - Decimal text has from 0 to 18 places, and asking for any other number fails. Each number has just
   that many, a digit before any decimal point, and no exponent or separator. Zero has no minus sign.
-- Ranges that would share a number in decimals are written as one.
+- Ranges that would share a number in decimals are written as one. Those that only touch stay apart:
+  with 0 places, `1 or [4/3, 5/3]` is `1 or (1, 2)`, and not `[1, 2)`.
 - Decimal text reads back if its numbers fit in 63 bits in lowest terms, and is refused otherwise.

@@ -29,7 +29,7 @@ demo/main.stet is a longer example, about a lens. Build it with `stet build demo
 ## Using it
 You choose a few fractions, and they divide the number line into exact points and the open gaps between them. An `Uncertain` has a bit for each of those *cells*. A value that isn't a point is widened to its gap, so choose fractions near the values that matter to you.
 
-The n in `NumberLine<n>` is how many 64-bit words a set takes. It has room for 8n - 1 fractions, and if you give it more, the failure says what n you need. A set belongs to the line that made it, and a line with other points panics if it's given one.
+The n in `NumberLine<n>` is how many 64-bit words a set takes. It has room for 8n - 1 fractions, and if you give it more, the failure says what n you need. In a list of fractions every comma separates two, so "1,000" is 1 and 0. A set belongs to the line that made it, and a line with other points panics if it's given one.
 
 | To | Call |
 |-|-|
@@ -42,9 +42,9 @@ The n in `NumberLine<n>` is how many 64-bit words a set takes. It has room for 8
 | Narrow the inputs of equations | `line.narrow(equations, values)`, whose answers are listed below |
 | Do either without widening each step | Pass `:precise` as a third argument |
 
-`line.decimal_text(far, 2)` gives `(-inf, -1.00] or [0.50, inf) or division by zero`, and can have 0 to 18 places. So that no value is lost, an end that needs more places moves outward and is open there: the point 1/3 is `(0.33, 0.34)`. Ranges that then share a number are joined, and `read` takes the text back if its numbers fit in 63 bits.
+`line.decimal_text(far, 2)` gives `(-inf, -1.00] or [0.50, inf) or division by zero`, and can have 0 to 18 places. So that no value is lost, an end that needs more places moves outward and is open there: the point 1/3 is `(0.33, 0.34)`. Ranges that then share a number are joined. `read` takes the text back, but a rounded end comes back as its whole gap, however many places it has. With many places it may be refused, since a number has to fit in 63 bits.
 
-One operation returns only the cells that hold a true result. Without `:precise`, a formula of several steps may return more, since each step is widened, and a name that's used twice counts as two numbers. In the same way, narrowing never removes a solution, but what it leaves needn't be one. It tries each cell of each name by itself, unless you pass `:quick` as a third argument.
+One operation returns only the cells that hold a true result. Without `:precise`, a formula of several steps may return more, since each step is widened, and a name that's used twice counts as two numbers. In the same way, narrowing never removes a solution, but what it leaves needn't be one. A value that divides by zero is no solution and raises no flag, but narrowing may keep it, like any other that it can't rule out. It tries each cell of each name by itself, unless you pass `:quick` as a third argument.
 
 A power from 1 to 64 is one operation on the set of its base, which is worked out and widened first. For x in [-1, 2], `x^3` gives [-1, 8], while `x*x*x` gives [-4, 8]. It's as tight backward, so narrowing `x^3 = y` keeps just the cells of x that hold a number whose cube is in y's set, even an irrational one. A power above 64 takes several steps of squaring and multiplying, so it misses nothing but may be wider.
 
@@ -79,7 +79,7 @@ A *combination* picks one cell from each name's set, and every use of that name 
 
 If no name is used twice, every cell of a result holds a true value. But two uses of one gap still count as two numbers from it, which is why the resistors give (64, 73) when the truth is from 65.3 to 72.2. Written as `1/(1/a + 1/b)`, they give (65, 73), and sooner.
 
-A step is too large if one of its ends has more than 8,192 bits above or below, in lowest terms, or if it's a power above the 8,192nd. Then `evaluate` gives the ordinary answer, and `narrow` takes that combination for a possible solution.
+A step is too large if one of its ends has more than 8,192 bits above or below, in lowest terms, and a power above the 8,192nd may be too. Then `evaluate` gives the ordinary answer, and `narrow` takes that combination for a possible solution. **Nothing tells you that this has happened,** and two years of daily interest is enough: for r = 1/20, `100*(1+r/365)^730` gives (100, inf).
 
 ### What it costs
 A step takes a microsecond or two, where an ordinary one takes a fraction of that. A name that's used once is taken whole. Those that repeat are searched cell by cell, skipping any stretch that can't change the answer, and only in the part of the formula that has their uses. These times are on the resistors' line, and most are from bench/precise.stet:
@@ -89,16 +89,17 @@ A step takes a microsecond or two, where an ordinary one takes a fraction of tha
 | Twenty names, each used once | One range each | 0.1 ms |
 | `a*b/(a+b) + c*d/(c+d)` | `[419, 512]` | 20 ms |
 | `a*b/(a+b)` | `[1, 512]` | 20 ms |
-| `a*b/(a+b) = 75` | The same | 0.2 s |
+| `a*b/(a+b) = 75` | The same | 0.1 s |
 | `a*b*c/(a*b + b*c + a*c)` | The same | 0.5 s |
-| `a*b*c/(a*b + b*c + a*c) = 33` | The same | 10 s |
+| `a*b*c/(a*b + b*c + a*c) = 33` | The same | 5 s |
 | `a*b/(a+b)` | The whole numbers from 1 to 512 | 0.5 s |
 | `a + b = c` | The same | 0.6 s |
+| `1000*a = 1000*b + 1000` with `a = b` | Any numbers | 0.4 s |
 
 There's no limit on the work, and it's slow in these cases:
 - **Several names repeat in the same part of a formula.** At worst, the time grows with the product of their numbers of cells. Four resistors in parallel, written as one fraction, take 4 s in `[419, 512]`, and a minute in `[1, 512]`.
-- **Sets are scattered.** A step combines every range of one operand with every range of the other, and exact results seldom join up. A product of several such names can take minutes, and gigabytes.
-- **`:thorough` is slow already,** as described below, since precise narrowing runs it at least once. On the largest line, `a*b/(a+b) = 75` in `[1, 16384]` takes 90 s with either, while evaluating that formula takes under a second.
+- **Sets are scattered.** A step combines every range of one operand with every range of the other, and exact results seldom join up. A product of several such names can take minutes, and gigabytes. Even a sum of twenty or more names with just two values each can take gigabytes.
+- **`:thorough` is slow already,** as described below, since precise narrowing runs it at least once. On the largest line, `a*b/(a+b) = 75` in `[1, 16384]` takes 70 s with either, while evaluating that formula takes under a second.
 
 For those, write the formula so that fewer names repeat, or use a coarser line.
 
@@ -113,18 +114,21 @@ There are two tables, for sums and for products. They only have entries for poin
 
 Powers above the square have no table. A call works out the power of each point that it needs in big integers, just once. That takes about 0.1 µs, or a few µs for the 64th power of a 63-bit fraction.
 
-Narrowing tries every cell, so its time depends on the line and on how many ranges the sets come to have. These times are with 4,095 cells:
+Narrowing's time depends on the line, on how many ranges the sets come to have, and on the equations' *loops*. There's a loop where a name repeats in an equation, or where equations lead from a name back to itself. Only a loop makes `:thorough` try every cell, and it only tries them along that loop and the ones that share an operation with it. These times are with 4,095 cells:
 
 | Equations | Sets | Time |
 |-|-|-:|
-| `x^2 * y = 2` | Any numbers | 30 ms |
+| `x^2 * y = 2` | Any numbers | 0.3 ms |
 | `x^5 - x^3 + x = y` with `y^3 = x + 2` | Any numbers | 0.2 s |
-| 5,000 unrelated ones, such as `x + y = 6` | `[1, 5]` | 0.2 s |
-| `x + y = z` | The whole numbers from -512 to 512 | 0.7 s |
-| `x + y + z = w` | The same | 5 s |
-| `x + y - x = y + z - w` | The same | 41 s |
+| 5,000 unrelated ones, such as `x + y = 6` | `[1, 5]` | 70 ms |
+| A chain of 300 names, such as `x1 = x0 + 1` | `[1, 512]` | 0.2 s |
+| A chain of 100, such as `x1 = x0 + d`, that all share d | The same, and d in `[1, 2]` | 46 s |
+| `x + y + z = w` | The whole numbers from -512 to 512 | 40 ms |
+| `x + y - x = y + z - w` | The same | 23 s |
 
-With four or more scattered names, or names that repeat, the time can grow with the cube of the cells or faster. Use `:quick` or a coarser line for those. On the largest line, the tables took 2.7 GB and 13 s, and the first equation 24 s, or under 1 ms with `:quick`.
+With scattered names in a loop, the time can grow with the cube of the cells or faster, and a long loop can take the square of its length. Use `:quick` or a coarser line for those. Even with `:quick`, a loop may take a round for each point that it rules out. `1/x = 1/(x+1)` takes 1 s on the whole numbers to 4,096, and 30 s on the largest line.
+
+The largest line's tables took 2.7 GB and 13 s with whole numbers. From long decimals they can take much longer, such as 90 s.
 
 ## What's proved and what's tested
 ### Proved
@@ -155,11 +159,11 @@ The compiler also checks that `add`, `multiply` and `divide` don't allocate, as 
 ### Only tested
 - **Reading and writing text.** Generated formulas are compared with their exact values, generated powers with their exponents, and generated sets and fractions have to read back. There are examples too.
 - **The text in decimals.** Generated sets, with up to 2 places, are compared with a model that lists every decimal, and have to read back with nothing lost. The digits of generated 63-bit points are checked with each number of places.
-- **That narrowing removes anything.** For one operation, it has to leave just what a plain model does. That includes sets of dozens of ranges. Trying each cell has to leave just what a plain loop over `:quick` does.
+- **That narrowing removes anything.** For one operation, it has to leave just what a plain model does. That includes sets of dozens of ranges. Trying each cell has to leave just what a plain loop over `:quick` does, in chains, rings and trees of equations too. A loop of many rounds has to leave just what its equations do when each is narrowed afresh, with `:quick` and with `:precise`.
 - **That a flagged answer is empty just when it would otherwise be none.** Generated equations are narrowed with and without their flags, and have to leave the same values.
 - **That a precise answer is as tight as described,** in its cells and its flag. Generated formulas and systems of equations are compared with a model that lists every combination. Precise powers up to the 2,000th are compared with a model too, and there are examples with ends of 8,192 bits.
 - **How long the precise effort takes.** test/precise_time.sh runs bench/precise.stet, which limits the time for the resistors, twenty names, scattered sets and huge powers.
-- **How long narrowing takes.** test/narrowing_time.sh runs bench/narrowing.stet, which limits the time for drawn equations in three scattered names, for thousands of unrelated equations, and for some with powers.
+- **How long narrowing takes.** test/narrowing_time.sh runs bench/narrowing.stet, which limits the time for drawn equations in three scattered names, for thousands of unrelated equations, for drawn chains and rings, and for some with powers. test/rounds_time.sh does so for loops that take hundreds or thousands of rounds, with each effort.
 - **Powers in formulas and equations.** Each power and root up to the 64th, of every cell of five lines, is compared with the model, as are those of generated sets. Higher powers have to miss nothing, and be no wider than squaring and multiplying.
 - **Irrational solutions.** Besides those roots, a planted irrational solution of four equations has to survive narrowing, with each effort.
 - **That a program which adds the package can be released.** Its release proves some of these claims again, for its own size of line. Two scripts in test/ release the first example and a program that makes every call. slow/release_any_program.sh tries each call alone, and more sizes.
