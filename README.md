@@ -166,7 +166,7 @@ The compiler also checks that `add`, `multiply` and `divide` don't allocate, as 
 - **How long narrowing takes.** test/narrowing_time.sh runs bench/narrowing.stet, which limits the time for drawn equations in three scattered names, for thousands of unrelated equations, for drawn chains and rings, and for some with powers. test/rounds_time.sh does so for loops that take hundreds or thousands of rounds, with each effort.
 - **Powers in formulas and equations.** Each power and root up to the 64th, of every cell of five lines, is compared with the model, as are those of generated sets. Higher powers have to miss nothing, and be no wider than squaring and multiplying.
 - **Irrational solutions.** Besides those roots, a planted irrational solution of four equations has to survive narrowing, with each effort.
-- **That a program which adds the package can be released.** Its release proves some of these claims again, for its own size of line. Two scripts in test/ release the first example and a program that makes every call. slow/release_any_program.sh tries each call alone, and more sizes.
+- **That a program which adds the package can be released.** Its release proves some of these claims again, for its own size of line. test/release_example.sh releases the first example. The scripts in slow/, which the gate doesn't run, release programs that make every call and each call alone, with several sizes of line.
 - That `ranges` joins the ranges that touch.
 - That a formula isn't widened or flagged more than its steps need, that only lines which are too large are refused, and that `checked_div` only refuses what doesn't fit.
 
