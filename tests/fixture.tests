@@ -1,6 +1,6 @@
 // A real line beside the model's pieces of it.
 
-import sorn { End, Fraction, NumberLine, Range, Uncertain }
+import sorn { Effort, End, Equation, Fraction, NumberLine, Range, Uncertain }
 import ./model { Operator, Piece, Ratio, ratio }
 
 pub data Fixture<n> { line: NumberLine<n>, pieces: List<Piece> }
@@ -23,13 +23,27 @@ pub fn whole_line() -> NumberLine<64> { NumberLine<64>(List.filled_by(511, i => 
 pub fn read_values<n>(line: NumberLine<n>, inputs: Str) -> Map<Text, Uncertain<n>> {
   var values = Map<Text, Uncertain<n>>()
   for input in inputs.split(';') {
-    (names, some(set)) = input.cut(':') else continue
+    if input.is_blank() { continue }
+    (names, some(set)) = input.cut(':') else panic("an input has a name")
     for name in names.words() {
       values[name] = if set.trim() == "any" { line.everything() } else { line.read(set) }
     }
   }
 
   values
+}
+
+// Equations are separated by semicolons.
+pub fn read_equations(text: Str) -> List<Equation> {
+  text.split(';').map(equation => Equation.parse(equation))
+}
+
+// Returns what narrowing leaves of each name, or "no solution".
+pub fn narrowed_on<n>(line: NumberLine<n>, equations: Str, inputs: Str, effort: Effort) -> Text {
+  answer = line.narrow(read_equations(equations), read_values(line, inputs), effort)
+    else return "no solution"
+
+  answer.map((name, x) => "{name}: {line.text(x)}").join("; ")
 }
 
 pub fn fraction(value: Ratio) -> Fraction { Fraction(value.above, value.below) }

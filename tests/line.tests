@@ -1,8 +1,8 @@
 import sim
-import sorn { Denominator, Equation, Formula, Fraction, NumberLine, Numerator, Range, Uncertain }
+import sorn { Denominator, Formula, Fraction, NumberLine, Numerator, Range, Uncertain }
 import tasks
-import ./fixture { Fixture, Shape, three_words }
-import ./model { Operator, Piece, ratio }
+import ./fixture { Shape, read_equations, three_words }
+import ./model { Piece }
 
 fn small_line() -> NumberLine<1> { NumberLine<1>.parse("2, 10") }
 
@@ -74,7 +74,7 @@ test "one different point is enough to tell two lines apart" {
   }
 }
 
-// Each place where a set can be given to a line.
+// Each place where a set can be given to a line. No case holds a value, so `Use.all` lists them.
 type Use =
   | ranges
   | text
@@ -83,8 +83,14 @@ type Use =
   | negate
   | reciprocal
   | square
-  | left(Operator)
-  | right(Operator)
+  | add_left
+  | add_right
+  | subtract_left
+  | subtract_right
+  | multiply_left
+  | multiply_right
+  | divide_left
+  | divide_right
   | union_left
   | union_right
   | intersection_left
@@ -94,8 +100,7 @@ type Use =
   | narrow_precisely
   | narrow
 
-fn give(fixture: Fixture<1>, x: Uncertain<1>, use: Use) {
-  line = fixture.line
+fn give(line: NumberLine<1>, x: Uncertain<1>, use: Use) {
   own = line.everything()
   var values = Map<Text, Uncertain<1>>()
   values["x"] = x
@@ -107,8 +112,14 @@ fn give(fixture: Fixture<1>, x: Uncertain<1>, use: Use) {
     :negate => _ = line.negate(x)
     :reciprocal => _ = line.reciprocal(x)
     :square => _ = line.square(x)
-    :left(operator) => _ = fixture.apply(operator, x, own)
-    :right(operator) => _ = fixture.apply(operator, own, x)
+    :add_left => _ = line.add(x, own)
+    :add_right => _ = line.add(own, x)
+    :subtract_left => _ = line.subtract(x, own)
+    :subtract_right => _ = line.subtract(own, x)
+    :multiply_left => _ = line.multiply(x, own)
+    :multiply_right => _ = line.multiply(own, x)
+    :divide_left => _ = line.divide(x, own)
+    :divide_right => _ = line.divide(own, x)
     :union_left => _ = line.union(x, own)
     :union_right => _ = line.union(own, x)
     :intersection_left => _ = line.intersection(x, own)
@@ -116,37 +127,17 @@ fn give(fixture: Fixture<1>, x: Uncertain<1>, use: Use) {
     // These do no arithmetic on x, which would notice the wrong line for them.
     :evaluate => _ = line.evaluate(Formula.parse("x"), values)
     :evaluate_precisely => _ = line.evaluate(Formula.parse("x"), values, :precise)
-    :narrow_precisely =>
-      _ = line.narrow([Equation.parse("1 = 2"), Equation.parse("x = 3")], values, :precise)
-    :narrow => _ = line.narrow([Equation.parse("1 = 2"), Equation.parse("x = 3")], values)
+    :narrow_precisely => _ = line.narrow(read_equations("1 = 2; x = 3"), values, :precise)
+    :narrow => _ = line.narrow(read_equations("1 = 2; x = 3"), values)
   }
 }
 
 test "a set from another line is never misread" {
   sim.allow_panics(1)
-  plain: List<Use> = [
-    :ranges,
-    :text,
-    :decimal_text,
-    :contains,
-    :negate,
-    :reciprocal,
-    :square,
-    :union_left,
-    :union_right,
-    :intersection_left,
-    :intersection_right,
-    :evaluate,
-    :evaluate_precisely,
-    :narrow_precisely,
-    :narrow,
-  ]
-
-  use = each(plain + Operator.all.flat_map(operator => [Use.left(operator), :right(operator)]))
-  fixture = Fixture<1>([ratio(2), ratio(10)])
+  (line, use) = (small_line(), each(Use.all))
   foreign = NumberLine<1>.parse("3, 10").read("3")
-  expect tasks.isolated(() => give(fixture, fixture.line.read("3"), use)) succeeds
-  expect tasks.isolated(() => give(fixture, foreign, use)) fails tasks.StopReport { .. }
+  expect tasks.isolated(() => give(line, line.read("3"), use)) succeeds
+  expect tasks.isolated(() => give(line, foreign, use)) fails tasks.StopReport { .. }
 }
 
 fn complaint(chosen: Str, set: Str) -> Text {

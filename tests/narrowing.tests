@@ -1,23 +1,10 @@
 import random
 import sorn { Effort, Equation, Formula, NumberLine, Uncertain }
-import ./fixture { Fixture, Shape, fraction, one_word, three_words }
+import ./fixture { Fixture, Shape, fraction, narrowed_on, one_word, three_words }
 import ./model { Operator, Piece, Ratio, ratio, symbol }
 
 fn narrowed(equations: Str, inputs: Str, effort: Effort = :quick) -> Text {
   narrowed_on(NumberLine<1>.parse("2, 3, 4, 6, 9"), equations, inputs, effort)
-}
-
-// Equations and inputs are separated by semicolons, and an input is written as "x: [1, 2]".
-fn narrowed_on(line: NumberLine<1>, equations: Str, inputs: Str, effort: Effort) -> Text {
-  var values = Map<Text, Uncertain<1>>()
-  for input in inputs.split(';') {
-    (name, some(set)) = input.cut(':') else panic("an input has a name")
-    values[name.trim()] = line.read(if set.trim() == "any" { "(-inf, inf)" } else { set })
-  }
-
-  parsed = equations.split(';').map(text => Equation.parse(text))
-  answer = line.narrow(parsed, values, effort) else return "no solution"
-  answer.map((name, x) => "{name}: {line.text(x)}").join("; ")
 }
 
 test narrowed {

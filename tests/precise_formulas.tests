@@ -1,6 +1,6 @@
 import random
 import sorn { Formula, Fraction, NumberLine, Range, Uncertain }
-import ./combinations { Name, any_sets, any_tree, values_of }
+import ./precise_model { Name, any_sets, any_tree, combinations, values_of }
 import ./fixture { Fixture, one_word, read_values, whole_line }
 import ./model { ratio }
 
@@ -97,7 +97,7 @@ test "a result has just what the model's combinations give" (seed: u64, is_fine:
   var rng = random.new(seed)
   for leaves in 1..=7 {
     (tree, sets) = (any_tree(edit rng, leaves), any_sets(edit rng, fixture.pieces))
-    worked = combinations.combinations(sets).map(picks => tree.worked(picks)) catch _ { continue }
+    worked = combinations(sets).map(picks => tree.worked(picks)) catch _ { continue }
     held = fixture.pieces.filter(cell => worked.any(one => one.pieces.any(x => x.overlaps(cell))))
     flag = if worked.any(one => one.divides_by_zero) { "division by zero" } else { "nothing" }
     expect line.evaluate(Formula.parse(tree.written()), values_of(fixture, sets), :precise)

@@ -1,18 +1,15 @@
 import random
 import sorn { Equation, NumberLine }
-import ./combinations { Name, TooLarge, Tree, any_sets, any_tree, values_of }
-import ./fixture { Fixture, one_word, read_values, whole_line }
+import ./precise_model { Name, TooLarge, Tree, any_sets, any_tree, combinations, values_of }
+import ./fixture { Fixture, narrowed_on, one_word, whole_line }
 import ./model { Piece, ratio }
 
-// Equations are separated by semicolons.
-fn precise<n>(line: NumberLine<n>, equations: Str, inputs: Str) -> Text {
-  parsed = equations.split(';').map(text => Equation.parse(text))
-  answer = line.narrow(parsed, read_values(line, inputs), :precise) else return "no solution"
-  answer.map((name, x) => "{name}: {line.text(x)}").join("; ")
+fn narrowed(equations: Str, inputs: Str) -> Text {
+  narrowed_on(NumberLine<1>.parse("2, 3"), equations, inputs, :precise)
 }
 
-fn narrowed(equations: Str, inputs: Str) -> Text {
-  precise(NumberLine<1>.parse("2, 3"), equations, inputs)
+fn on_whole_line(equations: Str, inputs: Str) -> Text {
+  narrowed_on(whole_line(), equations, inputs, :precise)
 }
 
 test narrowed {
@@ -31,11 +28,11 @@ test narrowed {
 }
 
 test "an exact product narrows to a point" {
-  expect precise(whole_line(), "100*b = 30000", "b: any") == "b: 300"
+  expect on_whole_line("100*b = 30000", "b: any") == "b: 300"
 }
 
 test "resistors in parallel are narrowed" {
-  expect precise(whole_line(), "a*b/(a+b) = 75", "a b: [1, 512]") == "a: (87, 512]; b: (87, 512]"
+  expect on_whole_line("a*b/(a+b) = 75", "a b: [1, 512]") == "a: (87, 512]; b: (87, 512]"
 }
 
 test "a name with no set is refused" {
@@ -55,7 +52,7 @@ test "two sides of 8,192 bits are told apart" {
 test "an irrational solution survives" {
   // x is the square root of 2, y is one more, and z is the cube root of x + y.
   equations = "1000*x*x = 2000; y*(x - 1) = 1; y + 999 = x + 1000; 100*z^3 = 100*(x + y)"
-  expect precise(whole_line(), equations, "x y z: (0, inf)") == "x: (1, 2); y: (2, 3); z: (1, 2)"
+  expect on_whole_line(equations, "x y z: (0, inf)") == "x: (1, 2); y: (2, 3); z: (1, 2)"
 }
 
 data Sides { left: Tree, right: Tree }
@@ -65,7 +62,7 @@ fn Sides.written(self) -> Text { "{@left.written()} = {@right.written()}" }
 // Returns the pieces that are in a combination whose sides share a number, or none if there's none.
 fn Sides.supported(self, sets: [List<Piece>]) -> List<List<Piece>>? fails TooLarge {
   var used = List.filled(3, List<Piece>())
-  for picks in combinations.combinations(sets) {
+  for picks in combinations(sets) {
     (left, right) = (@left.worked(picks).pieces, @right.worked(picks).pieces)
     if left.any(a => right.any(b => a.overlaps(b))) {
       for i, piece in picks { used[i].push_unique(piece) }

@@ -3,7 +3,7 @@
 
 import random
 import sorn { Effort, Equation, Uncertain }
-import ./fixture { Fixture }
+import ./fixture { Fixture, read_equations }
 import ./model { Piece, ratio }
 
 type Values<n> = Map<Text, Uncertain<n>>
@@ -52,12 +52,14 @@ test "quick narrowing of a loop leaves what its operations do in turn" (seed: u6
   back = ["y = x", "y = -x", "w = 1/x; w = 1/y"][rng.below(3)]
   other =
     ["z = x * w", "z = x / y", "x = z * z", "x + w = z", "z - y = w", "w / z = x"][rng.below(6)]
-  equations = "{shift}; {back}; {other}".split(';').map(text => Equation.parse(text))
+  equations = read_equations("{shift}; {back}; {other}")
   values = any_values(edit rng, fixture)
   expect fixture.line.narrow(equations, values, :quick)
     == one_at_a_time(fixture, equations, values, :quick)
 }
 
+// A `seed` parameter would get 200 values, and tests aren't optimized. That many loops of exact
+// arithmetic come too near the limit on a test's time, so this has 32 seeds of its own.
 test "precise narrowing of a loop leaves what thorough and each equation do in turn" {
   seed = u64(each(0..32))
   fixture = Fixture<4>(List.filled_by(31, i => ratio(i + 2)))
@@ -65,7 +67,7 @@ test "precise narrowing of a loop leaves what thorough and each equation do in t
   shift = ["99*y = 99*x + 99*d", "99*d - 99*x = 99*y", "x + 99 - y = 99 + d"][rng.below(3)]
   back = ["y = x", "99*y = -99*x", "99*y^2 = 99*x^2"][rng.below(3)]
   other = ["99*z = 99*x*d", "99/z = 99/y", "99*x*x = 99*x + 99*z", "d = d"][rng.below(4)]
-  equations = [shift, back, other].map(text => Equation.parse(text))
+  equations = read_equations("{shift}; {back}; {other}")
   values = any_values(edit rng, fixture)
   expect fixture.line.narrow(equations, values, :precise)
     == precisely_in_turn(fixture, equations, values)
