@@ -40,6 +40,11 @@ test "a decimal is read exactly, however many zeros it has" (digits: u32, places
   expect Fraction.parse("-{digits}{zeros}/1000{zeros}") == expected
 }
 
+test "a number may be written with 5,000 digits, and no more" {
+  expect Fraction.parse("1.{"0".repeat(4_999)}") == Fraction(1)
+  expect Fraction.parse("1.{"0".repeat(5_000)}") fails InvalidFraction { .. }
+}
+
 test "a fraction reads back from its text" (numerator: Numerator, denominator: Denominator) {
   value = Fraction(numerator, denominator)
   expect Fraction.parse("{value}") == value

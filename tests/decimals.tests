@@ -30,6 +30,11 @@ test "a length and its reciprocal are written in decimals, and still in fraction
   expect line.text(length) == "(1597/25, 74033/1000)"
 }
 
+test "a rounded end reads back as its whole gap" {
+  line = NumberLine<1>.parse("63.88, 74.033")
+  expect line.text(line.read("(0.0135, 0.0157)")) == "(0, 1)"
+}
+
 test "a flagged set reads back with its flag" {
   line = NumberLine<1>.parse("2, 3, 10")
   far = line.divide(line.read("1"), line.read("[-1, 2]"))

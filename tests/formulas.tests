@@ -1,5 +1,5 @@
 import sorn { Formula, Fraction, NumberLine, Uncertain }
-import ./fixture { fraction }
+import ./fixture { fraction, read_values }
 import ./model { Operator, Ratio, ratio, symbol }
 
 fn value(text: Str) -> Text {
@@ -86,6 +86,14 @@ test "the highest powers keep their sign" {
 test "one constant divided by another has the right sign" {
   (above, below) = (each(-2, -1, 0, 1, 2), each(-6, -2, -1, 1, 2, 6))
   expect value("{above}/{below}") == "{fraction(ratio(above, below))}"
+}
+
+test "a fraction is only one number if nothing is multiplied by its numerator first" {
+  line = NumberLine<1>.parse("3/2")
+  values = read_values(line, "x: 1")
+  expect line.text(line.evaluate(Formula.parse("2/3 * x"), values)) == "2/3"
+  expect line.text(line.evaluate(Formula.parse("x * 2/3"), values)) == "(0, inf)"
+  expect line.text(line.evaluate(Formula.parse("x * 2/3"), values, :precise)) == "2/3"
 }
 
 // It's a formula as a tree, which can be written out and worked out without the package.

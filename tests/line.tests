@@ -40,6 +40,12 @@ test "the chosen fractions are completed with 0, 1, negatives and reciprocals" {
   expect exact.join(" ") == "-3/2 -1 -2/3 0 2/3 1 3/2"
 }
 
+test "every comma separates two fractions, even one between thousands" {
+  line = NumberLine<1>.parse("1,000, 2,500")
+  expect line.text(line.read("500")) == "500"
+  expect line.text(line.read(each("1000", "2500"))) == "(500, inf)"
+}
+
 test "a line with nothing chosen still has signs and ones" {
   line = NumberLine<1>.parse("")
   expect line.text(line.read("-5 or 0 or 1/2")) == "(-inf, -1) or [0, 1)"

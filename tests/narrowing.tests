@@ -1,6 +1,6 @@
 import random
 import sorn { Effort, Equation, Formula, NumberLine, Uncertain }
-import ./fixture { Fixture, Shape, fraction, narrowed_on, one_word, three_words }
+import ./fixture { Fixture, Shape, fraction, narrowed_on, one_word, three_words, whole_line }
 import ./model { Operator, Piece, Ratio, ratio, symbol }
 
 fn narrowed(equations: Str, inputs: Str, effort: Effort = :quick) -> Text {
@@ -33,6 +33,16 @@ test "trying each piece rules out what whole sets can't" {
 
   // The gaps beside 2 stay, and so does all that's above 6, where both x^2 and x + 2 can pass 9.
   expect narrowed("x^2 - x = 2", "x: any", :thorough) == "x: -1 or (1, 3) or (6, inf)"
+}
+
+fn circle_and_line(effort: Effort) -> Text {
+  narrowed_on(whole_line(), "x^2 + y^2 = 25; y = x + 1", "x y: any", effort)
+}
+
+test circle_and_line {
+  :quick    => "x: [-5, 4]; y: [-4, 5]"
+  :thorough => "x: -4 or 3; y: -3 or 4"
+  :precise  => "x: -4 or 3; y: -3 or 4"
 }
 
 test "no solution keeps the flag of a name in the equations" {

@@ -91,6 +91,11 @@ test "a power above 64 is worked out while its ends are small enough" {
   expect on_whole_line("100*(1+r)^360", "r: [1/400, 1/300]") == "(245, 332)"
 }
 
+test "daily interest is worked out for one year, and gets the ordinary answer for two" {
+  expect on_whole_line("100*(1+r/365)^365", "r: 1/20") == "(105, 106)"
+  expect on_whole_line("100*(1+r/365)^730", "r: 1/20") == "(100, inf)"
+}
+
 test "a result has just what the model's combinations give" (seed: u64, is_fine: Bool) {
   fixture = if is_fine { one_word() } else { Fixture<1>([ratio(2), ratio(3)]) }
   line = fixture.line

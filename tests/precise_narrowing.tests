@@ -35,6 +35,23 @@ test "resistors in parallel are narrowed" {
   expect on_whole_line("a*b/(a+b) = 75", "a b: [1, 512]") == "a: (87, 512]; b: (87, 512]"
 }
 
+test "only the precise effort rules out a value that divides by zero beyond the line" {
+  (equation, inputs) = ("y = 1/(2*x - 1000)", "x: 500; y: any")
+  expect narrowed_on(whole_line(), equation, inputs, each(:quick, :thorough))
+    == "x: 500; y: (-inf, 0) or (0, inf)"
+  expect on_whole_line(equation, inputs) == "no solution"
+}
+
+test "equations that disagree rule out each whole number, even beside a high power" {
+  line = NumberLine<1>.parse("2, 3, 4, 5, 6, 7, 8")
+  equations = "1000*a = 1000*b + 1000; a = b; c = a^200"
+  gaps = List.filled_by(16, i => "({i - 8}, {i - 7})").join(" or ")
+  left = "(-inf, -8) or {gaps} or (8, inf)"
+  expect narrowed_on(line, equations, "a b c: any", :precise)
+    == "a: {left}; b: {left}; c: (0, 1) or (1, inf)"
+  expect narrowed_on(line, equations, "a b: [-5, 5]; c: any", :precise) == "no solution"
+}
+
 test "a name with no set is refused" {
   expect narrowed("x = y", "x: 1") fails sorn.UnknownName { name: "y" }
 }
