@@ -82,7 +82,7 @@ If no name is used twice, every cell of a result holds a true value. But two use
 A step is too large if one of its ends has more than 8,192 bits above or below, in lowest terms, and a power above the 8,192nd may be too. Then `evaluate` gives the ordinary answer, and `narrow` takes that combination for a possible solution. **Nothing tells you that this has happened,** and two years of daily interest is enough: for r = 1/20, `100*(1+r/365)^730` gives (100, inf).
 
 ### What it costs
-A step takes a microsecond or two, where an ordinary one takes a fraction of that. A name that's used once is taken whole. Those that repeat are searched cell by cell, skipping any stretch that can't change the answer, and only in the part of the formula that has their uses. These times are on the resistors' line, and most are from bench/precise.stet:
+A step takes a microsecond or two, where an ordinary one takes a fraction of that. A name that's used once is taken whole. Those that repeat are searched cell by cell, skipping any stretch that can't change the answer, and only in the part of the formula that has their uses. These times are on the resistors' line, and most are from test/optimized/precise_time.stet:
 
 | Formula or equation | Sets | Time |
 |-|-|-:|
@@ -162,11 +162,11 @@ The compiler also checks that `add`, `multiply` and `divide` don't allocate, as 
 - **That narrowing removes anything.** For one operation, it has to leave just what a plain model does. That includes sets of dozens of ranges. Trying each cell has to leave just what a plain loop over `:quick` does, in chains, rings and trees of equations too. A loop of many rounds has to leave just what its equations do when each is narrowed afresh, with `:quick` and with `:precise`.
 - **That a flagged answer is empty just when it would otherwise be none.** Generated equations are narrowed with and without their flags, and have to leave the same values.
 - **That a precise answer is as tight as described,** in its cells and its flag. Generated formulas and systems of equations are compared with a model that lists every combination. Precise powers up to the 2,000th are compared with a model too, and there are examples with ends of 8,192 bits.
-- **How long the precise effort takes.** test/precise_time.sh runs bench/precise.stet, which limits the time for the resistors, twenty names, scattered sets and huge powers.
-- **How long narrowing takes.** test/narrowing_time.sh runs bench/narrowing.stet, which limits the time for drawn equations in three scattered names, for thousands of unrelated equations, for drawn chains and rings, and for some with powers. test/rounds_time.sh does so for loops that take hundreds or thousands of rounds, with each effort.
+- **How long the precise effort takes.** test/precise_time.sh runs test/optimized/precise_time.stet, which limits the time for the resistors, twenty names, scattered sets and huge powers.
+- **How long narrowing takes.** test/narrowing_time.sh runs test/optimized/narrowing_time.stet, which limits the time for drawn equations in three scattered names, for thousands of unrelated equations, for drawn chains and rings, and for some with powers. test/rounds_time.sh does so for loops that take hundreds or thousands of rounds, with each effort.
 - **Powers in formulas and equations.** Each power and root up to the 64th, of every cell of five lines, is compared with the model, as are those of generated sets. Higher powers have to miss nothing, and be no wider than squaring and multiplying.
 - **Irrational solutions.** Besides those roots, a planted irrational solution of four equations has to survive narrowing, with each effort.
-- **That a program which adds the package can be released.** Its release proves some of these claims again, for its own size of line. test/release_example.sh releases the first example. The scripts in slow/, which the gate doesn't run, release programs that make every call and each call alone, with several sizes of line.
+- **That a program which adds the package can be released.** Its release proves some of these claims again, for its own size of line. test/release_example.sh releases the first example. The script in slow/, which the gate doesn't run, releases programs that make every call and each call alone, with several sizes of line.
 - That `ranges` joins the ranges that touch.
 - That a formula isn't widened or flagged more than its steps need, that only lines which are too large are refused, and that `checked_div` only refuses what doesn't fit.
 

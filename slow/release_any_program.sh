@@ -24,6 +24,6 @@ while read -r call; do
   echo "$call" | expect_release_of_calls 5
 done <test/support/calls.txt
 
-for words in 1 2 7 100 512 2048; do
+for words in 1 2 5 7 100 512 2048; do
   expect_release_of_calls "$words" <test/support/calls.txt
 done

@@ -1,5 +1,5 @@
 #!/bin/sh
 # `stet test` wouldn't optimize a script in Stet, and this one would then take over a minute.
 set -e
-stet build bench/largest_line.stet
+stet build test/optimized/largest_line.stet
 exec tmp/largest_line

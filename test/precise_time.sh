@@ -1,5 +1,5 @@
 #!/bin/sh
 # The time limits are for optimized code, and `stet test` wouldn't optimize a script in Stet.
 set -e
-stet build bench/precise.stet
-exec tmp/precise
+stet build test/optimized/precise_time.stet
+exec tmp/precise_time

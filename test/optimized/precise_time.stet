@@ -2,13 +2,12 @@
 // are requirements, and the others are about ten times what the work takes.
 
 import sorn { Equation, Formula, Fraction, NumberLine, Range, Uncertain }
-import tasks
+import ./support { Values, all_of, run_within, whole_line }
 
 type Line = NumberLine<64>
-type Values = Map<Text, Uncertain<64>>
 
 // Narrows an equation, or evaluates a formula.
-fn run(line: Line, text: Str, values: Values) {
+fn run(line: Line, text: Str, values: Values<64>) {
   if text.contains("=") {
     _ = line.narrow([Equation.parse(text)], values, :precise) else panic("a solution was lost")
   } else {
@@ -18,18 +17,9 @@ fn run(line: Line, text: Str, values: Values) {
 
 // Each of the names has the same set.
 fn time(limit: Duration, line: Line, text: Str, names: Str, set: Uncertain<64>) {
-  values = Map.of_pairs(names.words().map(name => (copy name, set)))
+  values = all_of(names, set)
   what = "{text.first_bytes(40)} in {line.text(set).first_bytes(20)}"
-  start = Clock.monotonic()
-  tasks.isolated(
-    limits: tasks.Limits { cpu: :total(limit) },
-    () => run(line, text, values),
-  ) catch tasks.StopReport(report) {
-    Log.line("{what}: {report}")
-    panic("it didn't finish")
-  }
-
-  Console.print("{what}: {Clock.monotonic() - start}")
+  run_within(limit, what, () => run(line, text, values))
 }
 
 fn twenty_names(line: Line) {
@@ -67,7 +57,7 @@ fn huge_powers(line: Line) {
 }
 
 fn main() {
-  line = Line(List.filled_by(511, i => Fraction(i + 2)))
+  line = whole_line<64>()
   twenty_names(line)
   resistors(line)
   scattered_sets(line)

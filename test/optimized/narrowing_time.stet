@@ -3,29 +3,13 @@
 
 import random
 import sorn { Equation, Fraction, NumberLine, Range, Uncertain }
-import tasks
+import ./support { all_of, narrow_within, whole_line }
 
-// The exact points are the whole numbers up to this one, with their negatives and reciprocals.
+// The line's highest point.
 const highest = 512
 
 type Line = NumberLine<64>
-type Values = Map<Text, Uncertain<64>>
-
-// The equations are separated by semicolons.
-fn narrow_within(limit: Duration, line: Line, equations: Str, values: Values) -> Values? {
-  parsed = equations.split(';').map(text => Equation.parse(text))
-  tasks.isolated(
-    limits: tasks.Limits { cpu: :total(limit) },
-    () => line.narrow(parsed, values),
-  ) catch tasks.StopReport(report) {
-    Log.line("narrowing {equations.first_bytes(40)}: {report}")
-    panic("narrowing didn't finish")
-  }
-}
-
-fn all_of(names: Str, set: Uncertain<64>) -> Values {
-  Map.of_pairs(names.words().map(name => (copy name, set)))
-}
+type Values = support.Values<64>
 
 fn whole_numbers(line: Line) -> Uncertain<64> {
   line.cover(List.filled_by(2 * highest + 1, i => Range.point(Fraction(i - highest))))
@@ -190,7 +174,7 @@ fn refuted_elsewhere(line: Line) {
 }
 
 fn main() {
-  line = NumberLine<64>(List.filled_by(highest - 1, i => Fraction(i + 2)))
+  line = whole_line<64>()
   chain(line, 100)
   chain(line, 300)
   any_chain(line)

@@ -3,13 +3,8 @@
 // work takes.
 
 import random
-import sorn { Effort, Equation, Fraction, NumberLine, Uncertain }
-import tasks
-
-// Its exact points are the whole numbers up to 8n, with their negatives and reciprocals.
-fn whole_line<n>() -> NumberLine<n> {
-  NumberLine<n>(List.filled_by(8 * n - 1, i => Fraction(i + 2)))
-}
+import sorn { Effort, NumberLine, Uncertain }
+import ./support { Values, all_of, narrow_within, whole_line }
 
 // Returns every number but the whole numbers that are points.
 fn without_wholes<n>(line: NumberLine<n>) -> Uncertain<n> {
@@ -17,30 +12,16 @@ fn without_wholes<n>(line: NumberLine<n>) -> Uncertain<n> {
   line.read("(-inf, {-8 * n}) or {gaps.join(" or ")} or ({8 * n}, inf)")
 }
 
-fn all_of<n>(names: Str, set: Uncertain<n>) -> Map<Text, Uncertain<n>> {
-  Map.of_pairs(names.words().map(name => (copy name, set)))
-}
-
-// The equations are separated by semicolons. Names that aren't in `expected` may have any answer.
+// Names that aren't in `expected` may have any answer.
 fn expect_within<n>(
   limit: Duration,
   line: NumberLine<n>,
   effort: Effort,
   equations: Str,
-  values: Map<Text, Uncertain<n>>,
-  expected: Map<Text, Uncertain<n>>?,
+  values: Values<n>,
+  expected: Values<n>?,
 ) {
-  parsed = equations.split(';').map(text => Equation.parse(text))
-  start = Clock.monotonic()
-  var answer = tasks.isolated(
-    limits: tasks.Limits { cpu: :total(limit) },
-    () => line.narrow(parsed, values, effort),
-  ) catch tasks.StopReport(report) {
-    Log.line("{effort} narrowing of {equations}: {report}")
-    panic("narrowing didn't finish")
-  }
-
-  Console.print("{effort} narrowing of {equations}: {Clock.monotonic() - start}")
+  var answer = narrow_within(limit, line, equations, values, effort)
   if edit answer is some(sets) and expected is some(known) {
     sets.retain((name, _) => known.has(name))
   }

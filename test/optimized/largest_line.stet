@@ -2,8 +2,9 @@
 // table's entries. It takes about 3 GB of memory.
 
 import sorn { Equation, Formula, Fraction, NumberLine, Range, Uncertain }
+import ./support { whole_line }
 
-// The exact points are the whole numbers up to this one, with their negatives and reciprocals.
+// The line's highest point.
 const highest = 16_384
 
 // Returns the point or the gap that holds above / below, both of which are positive.
@@ -44,7 +45,7 @@ fn check_decimals(line: NumberLine<2_048>) {
 }
 
 fn main() {
-  line = NumberLine<2_048>(List.filled_by(highest - 1, i => Fraction(i + 2)))
+  line = whole_line<2_048>()
   check_decimals(line)
 
   // These reach the first and last rows of both tables, and both sides of each power of two.
