@@ -8,7 +8,7 @@
 part doubts, proofs/combinations
 
 import ./cells { Cells, Run }
-import ./exact { Exponent }
+import ./exact { ExactExponent }
 import ./groups
 import ./points { Points }
 import ./rational { Rational, order }
@@ -307,7 +307,7 @@ fn Search.take_step(self, at: Size, block: Block, results: Map<Size, Outcome>) -
   }
 }
 
-fn Outcome.power(self, exponent: Exponent) -> Outcome? {
+fn Outcome.power(self, exponent: ExactExponent) -> Outcome? {
   claim if result is some(powers) {
     powers.may_divide_by_zero == @may_divide_by_zero and every x: Rational {
       if @values.has(x) { powers.values.has(x.power(exponent)) }
@@ -320,7 +320,7 @@ fn Outcome.power(self, exponent: Exponent) -> Outcome? {
 // Returns the power of `base` that squaring and multiplying have reached at this step, or none if
 // it's too high.
 // allow(deep-input): a power takes at most two steps for each of its 64 bits.
-fn exponent_of(steps: [Step], at: Size, base: Size) -> Exponent? {
+fn exponent_of(steps: [Step], at: Size, base: Size) -> ExactExponent? {
   decreases at
   claim if result is some(total) {
     every numbers: Numbers {
@@ -331,9 +331,9 @@ fn exponent_of(steps: [Step], at: Size, base: Size) -> Exponent? {
   proof powers_build_up()
   if at == base { return 1 }
   match steps[at] {
-    :power(x, exponent) if x < at => Exponent.of((try exponent_of(steps, x, base)) * exponent)
+    :power(x, exponent) if x < at => ExactExponent.of((try exponent_of(steps, x, base)) * exponent)
     :binary(:multiply, x, factor) if factor == base and max(x, base) < at =>
-      Exponent.of((try exponent_of(steps, x, base)) + 1)
+      ExactExponent.of((try exponent_of(steps, x, base)) + 1)
     else => panic("a high power only squares, and multiplies by its base")
   }
 }

@@ -16,8 +16,8 @@ pub spec fn Exact.value(self) -> Rational {
 // The most that a numerator or a denominator may have, in lowest terms.
 pub const max_bits = 8_192
 
-// Only 0, 1 and -1 have higher powers that fit.
-pub type Exponent = Int where 1 <= it <= max_bits
+// A power that may be worked out exactly. Only 0, 1 and -1 have higher ones that fit.
+pub type ExactExponent = Int where 1 <= it <= max_bits
 
 pub fn Exact.new(value: Fraction) -> Exact {
   claim result.value() == value.value()
@@ -68,7 +68,7 @@ pub fn Exact.times(self, other: Exact) -> Exact {
 }
 
 // Returns none, without working it out, if it's sure to be too large.
-pub fn Exact.power(take self, exponent: Exponent) -> Exact? {
+pub fn Exact.power(take self, exponent: ExactExponent) -> Exact? {
   claim if result is some(power) and (old self).value().above >= 0 {
     every x: Rational {
       if x.above > 0 {

@@ -3,7 +3,7 @@
 part proofs/interval
 
 import ./cells { Run }
-import ./exact { Exact, Exponent }
+import ./exact { Exact, ExactExponent }
 import ./fraction { Fraction }
 import ./law { Law }
 import ./points { Points }
@@ -59,11 +59,14 @@ pub fn Interval.run(self, line: Points) -> Run {
     if @has(x) { result.has(line.cell(x)) }
   }
 
-  Run { first: last_cell(line, @low, outward: -1), last: last_cell(line, @high, outward: 1) }
+  Run {
+    first: outermost_cell(line, @low, outward: -1),
+    last: outermost_cell(line, @high, outward: 1),
+  }
 }
 
-// Returns the outermost cell within a bound.
-fn last_cell(line: Points, end: Bound?, outward: Int) -> Int {
+// Returns the farthest cell that holds a number within the bound.
+fn outermost_cell(line: Points, end: Bound?, outward: Int) -> Int {
   proved require outward is -1 | 1
   claim every x: Rational {
     if lets_in(end, x, outward) { rational.sign(line.cell(x) - result) != outward }
@@ -72,26 +75,16 @@ fn last_cell(line: Points, end: Bound?, outward: Int) -> Int {
   }
 
   bound = end else return outward * line.last_cell()
-  cell = cell_of(line, bound.value)
+  cell = exact_cell(line, bound.value)
   if bound.is_open and cell % 2 == 0 { cell - outward } else { cell }
 }
 
-fn cell_of(line: Points, value: Exact) -> Int {
+fn exact_cell(line: Points, value: Exact) -> Int {
   claim result == line.cell(value.value())
 
   magnitude = if value.sign() < 0 { value.negated() } else { value }
-  below = line.rising.partition_point(point => Exact(point).compare(magnitude) < 0)
-  is_point = line.rising.get(below) is some(point) and Exact(point).compare(magnitude) == 0
-  cell = if is_point { 2 * below } else { 2 * below - 1 }
-  proof {
-    if below > 0 {
-      scale.compares_by_cell(line.line(), magnitude.value(), below - 1)
-    }
-
-    scale.compares_by_cell(line.line(), magnitude.value(), min(below, line.rising.size - 1))
-    scale.cell_of_inverse(line.line(), value.value())
-  }
-
+  cell = line.search(point => Exact(point).compare(magnitude))
+  proof points.search_finds_cell(line, value.value(), cell)
   if value.sign() < 0 { -cell } else { cell }
 }
 
@@ -265,7 +258,7 @@ fn invert(end: Bound?) -> Bound? {
 }
 
 // Returns the powers of a positive interval, or none if an end would be too large.
-pub fn Interval.power(take self, exponent: Exponent) -> Interval? {
+pub fn Interval.power(take self, exponent: ExactExponent) -> Interval? {
   proved require @is_positive()
   claim if result is some(powers) {
     every x: Rational {

@@ -116,19 +116,17 @@ pub fn Points.cell_of(self, value: Fraction) -> Int {
   claim result == @cell(value.value())
 
   magnitude = value.abs()
-  below = @rising.partition_point(point => point.is_below(magnitude))
-  is_point = @rising.get(below) is some(point) and not magnitude.is_below(point)
-  cell = if is_point { 2 * below } else { 2 * below - 1 }
-  proof {
-    if below > 0 {
-      scale.compares_by_cell(@line(), magnitude.value(), below - 1)
-    }
-
-    scale.compares_by_cell(@line(), magnitude.value(), min(below, @rising.size - 1))
-    scale.cell_of_inverse(@line(), value.value())
-  }
-
+  cell = @search(point => point.compare(magnitude))
+  proof search_finds_cell(self, value.value(), cell)
   if value.numerator < 0 { -cell } else { cell }
+}
+
+// Returns the cell of a number that isn't negative, whatever its type. `compare` returns -1, 0 or
+// 1, as a point is below, equal to or above that number.
+pub inline fn Points.search(self, compare: fn(Fraction) -> Int) -> Int {
+  below = @rising.partition_point(point => compare(point) < 0)
+  is_point = @rising.get(below) is some(point) and compare(point) == 0
+  if is_point { 2 * below } else { 2 * below - 1 }
 }
 
 // Returns the cells that hold some number of the range.

@@ -2,7 +2,7 @@
 // choice of its operands' values.
 
 import ./cells { Run }
-import ./exact { Exponent }
+import ./exact { ExactExponent }
 import ./fraction { Fraction }
 import ./interval { Interval }
 import ./law { Law }
@@ -237,7 +237,7 @@ fn Reals.positive_reciprocals(self) -> Reals {
 }
 
 // Returns none if an end would be too large.
-pub fn Reals.power(self, exponent: Exponent) -> Reals? {
+pub fn Reals.power(self, exponent: ExactExponent) -> Reals? {
   claim every x: Rational {
     if result is some(powers) and @has(x) { powers.has(x.power(exponent)) }
   } by {
@@ -251,7 +251,7 @@ pub fn Reals.power(self, exponent: Exponent) -> Reals? {
   }
 }
 
-fn Reals.positive_powers(self, exponent: Exponent) -> Reals? {
+fn Reals.positive_powers(self, exponent: ExactExponent) -> Reals? {
   claim every x: Rational {
     if result is some(powers) and x.above > 0 and @has(x) { powers.has(x.power(exponent)) }
   }

@@ -32,7 +32,7 @@ test applied {
   "1", :divide, "(-inf, -2) or (2, 3]" => "(-1/2, 0) or [1/3, 1/2)"
 }
 
-fn raised(base: Str, exponent: Exponent) -> Text? { shown(try set(base).power(exponent)) }
+fn raised(base: Str, exponent: ExactExponent) -> Text? { shown(try set(base).power(exponent)) }
 
 test raised {
   "(-2, 1]", 2      => "[0, 4)"

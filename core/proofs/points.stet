@@ -204,3 +204,22 @@ pub proof fn cells_order_ranges(points: Points, lower: Range, upper: Range, cell
     scale.cells_rise(points.line(), x, y)
   }
 }
+
+// The two points that `search` ends between are enough to tell the cell of a number's magnitude.
+pub proof fn search_finds_cell(points: Points, x: Rational, cell: Int) {
+  spec next = (cell + 1) >> 1
+
+  claim if 0 <= next <= points.rising.size
+      and (next == 0 or order(points.rising[next - 1].value(), x.abs()) < 0)
+      and if cell % 2 == 0 {
+        next < points.rising.size and order(points.rising[next].value(), x.abs()) == 0
+      } else {
+        next == points.rising.size or order(points.rising[next].value(), x.abs()) > 0
+      } {
+    points.cell(x) == if x.above < 0 { -cell } else { cell }
+  }
+
+  if 0 < next <= points.rising.size { scale.compares_by_cell(points.line(), x.abs(), next - 1) }
+  if 0 <= next < points.rising.size { scale.compares_by_cell(points.line(), x.abs(), next) }
+  scale.cell_of_inverse(points.line(), x)
+}
