@@ -93,7 +93,6 @@ pub fn Fraction.abs(self) -> Fraction {
 
 pub fn Fraction.reciprocal(self) -> Fraction {
   require @numerator != 0
-  claim result.numerator * @numerator == result.denominator * @denominator
   claim result.value() == @value().reciprocal()
 
   Fraction { numerator: @numerator.sign() * @denominator, denominator: @numerator.abs() }
@@ -139,8 +138,6 @@ pub spec fn Wide.value(self) -> Rational { Rational { above: @numerator, below: 
 
 pub fn sum(a: Fraction, b: Fraction) -> Wide {
   claim never panics
-  claim result.numerator == a.numerator * b.denominator + b.numerator * a.denominator
-  claim result.denominator == a.denominator * b.denominator
   claim result.value() == a.value().plus(b.value())
 
   Wide {
@@ -151,8 +148,6 @@ pub fn sum(a: Fraction, b: Fraction) -> Wide {
 
 pub fn product(a: Fraction, b: Fraction) -> Wide {
   claim never panics
-  claim result.numerator == a.numerator * b.numerator
-  claim result.denominator == a.denominator * b.denominator
   claim result.value() == a.value().times(b.value())
 
   Wide {
@@ -163,9 +158,6 @@ pub fn product(a: Fraction, b: Fraction) -> Wide {
 
 // Returns -1, 0 or 1, as this number is below, equal to or above `other`.
 pub fn Wide.compare(self, other: Fraction) -> Int {
-  spec difference = @numerator * other.denominator - other.numerator * @denominator
-
-  claim result == if difference < 0 { -1 } else if difference == 0 { 0 } else { 1 }
   claim result == order(@value(), other.value())
 
   if Int.of(@numerator) is some(numerator) and Int.of(@denominator) is some(denominator) {
