@@ -5,7 +5,12 @@ pub module
 part arithmetic
 part formulas
 part narrowing
-part solving
+part narrowing/system
+part narrowing/propagation
+part narrowing/trials
+part narrowing/solving
+part narrowing/operands
+part narrowing/roots
 part precision
 part meaning
 part proofs/arithmetic

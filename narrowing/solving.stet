@@ -67,42 +67,6 @@ fn NumberLine.solve<n>(
   }
 }
 
-// Is like `apply`, but puts the set with fewer runs first, since an operation reads all the words
-// of its second set again for each run of its first.
-fn NumberLine.apply_quickly<n>(
-  self,
-  operator: Operator,
-  a: Uncertain<n>,
-  b: Uncertain<n>,
-) -> Uncertain<n> {
-  claim @has_all_results(result, a, operator, b)
-
-  if a.cells.run_count() <= b.cells.run_count() { return @apply(operator, a, b) }
-  match operator {
-    :add | :multiply => @apply_swapped(operator, a, b)
-    :subtract => @apply_swapped(:add, a, @negate(b))
-    :divide => @apply_swapped(:multiply, a, @reciprocal(b))
-  }
-}
-
-fn NumberLine.apply_swapped<n>(
-  self,
-  operator: Operator,
-  a: Uncertain<n>,
-  b: Uncertain<n>,
-) -> Uncertain<n> {
-  require operator is :add | :multiply
-  claim every x: Rational {
-    every y: Rational {
-      if @has(a, x) and @has(b, y) and operator.of(x, y) is some(z) { @has(result, z) }
-    }
-  } by {
-    prove operator.of(x, y) == operator.of(y, x)
-  }
-
-  @apply(operator, b, a)
-}
-
 // Each cell of `found` is one that `solve` gives for a and b.
 type Solved<n> { a: Cells<n>, b: Cells<n>, found: Cells<n> }
 
