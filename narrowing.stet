@@ -62,9 +62,9 @@ pub fn NumberLine.narrow<n>(
   spec start = sets
   may_divide_by_zero = system.named.any((name, _) => values[name].may_divide_by_zero)
   prove may_divide_by_zero == has_flagged_name(equations, values)
-  var agenda = Agenda<n>(sets.size), powers = @powers()
+  var work = Workspace<n>(sets.size), powers = @powers()
   every_step: List<Size> = List.filled_by(sets.size, at => at)
-  is_possible = @propagate(system, edit sets, every_step, edit agenda, edit powers)
+  is_possible = @propagate(system, edit sets, every_step, edit work, edit powers)
     and (effort == :quick or @try_each_cell(system, edit sets, edit powers))
     and (effort != :precise or @narrow_precisely(equations, system, edit sets, edit powers))
   if not is_possible and not may_divide_by_zero { return none }

@@ -66,7 +66,7 @@ fn NumberLine.narrow_precisely<n>(
   claim only_shrank(old sets, sets) and @keeps_solutions_of(equations, system, old sets, sets)
   claim result or @has_no_solution(equations, system, old sets)
 
-  var tried = Map<Size, Choices>(), agenda = Agenda<n>(sets.size)
+  var tried = Map<Size, Choices>(), work = Workspace<n>(sets.size)
   loop {
     invariant powers.scale() == @points.positive()
     invariant only_shrank(old sets, sets) and @keeps_solutions_of(equations, system, old sets, sets)
@@ -76,7 +76,7 @@ fn NumberLine.narrow_precisely<n>(
     if sets == before { return true }
 
     every_step: List<Size> = List.filled_by(sets.size, at => at)
-    is_possible = @propagate(system, edit sets, every_step, edit agenda, edit powers)
+    is_possible = @propagate(system, edit sets, every_step, edit work, edit powers)
       and @try_each_cell(system, edit sets, edit powers)
     if not is_possible { return false }
   }

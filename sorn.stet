@@ -18,8 +18,9 @@ part proofs/narrowing
 part proofs/powers
 
 import scan
+import ./core/agenda { Agenda }
 import ./core/cells { Cells, Run, highest_cell, zero }
-import ./core/clusters
+import ./core/clusters { Cluster }
 import ./core/combinations { Choices }
 import ./core/decimals { Places, max_places }
 import ./core/fraction

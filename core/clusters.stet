@@ -14,6 +14,12 @@ import ./syntax { Step }
 // sets.
 pub data Clusters { of_step: List<Size>, loops: List<List<Size>>, costs: List<Int> }
 
+pub type Cluster { pub readonly number: Size, of_step: [Size] }
+
+pub fn Clusters.cluster(self, number: Size) -> Cluster { Cluster { number, of_step: @of_step } }
+
+pub fn Cluster.has(self, at: Size) -> Bool { @of_step[at] == @number }
+
 pub fn Clusters.lowest_cost(self, at: Size) -> Int {
   if @loops[at].first() is some(cluster) { @costs[cluster] } else { 0 }
 }

@@ -2,95 +2,54 @@
 
 part of sorn
 
-// The steps that are waiting to be revised, each at most once, and those whose sets have shrunk.
-// All the trials share one, since making it takes time for every step of every equation.
-//
-// A step sits out a turn for each time in a row that it has been revised in vain. Otherwise one
-// that only shares a name with a long loop would be revised in every round.
-type Agenda<n> {
-  waiting: Deque<Turn> = Deque(),
-  is_waiting: List<Bool>,
-  times_in_vain: List<Int>,
-  revised_in_vain: List<Size> = [],
-  shrunk: List<Size> = [],
-  memory: Memory<n> = Map(),
-  // A trial only revises the steps of one cluster.
-  clusters: List<Size> = [],
-  only_cluster: Size? = none,
-}
+// What `propagate` works with. It's kept from one call to the next, since making it takes time for
+// every step of every equation.
+type Workspace<n> { agenda: Agenda, shrunk: List<Size> = [], memory: Memory<n> = Map() }
 
-data Turn { at: Size, to_sit_out: Int }
+fn Workspace.new<n>(step_count: Size) -> Workspace<n> { Workspace { agenda: Agenda(step_count) } }
 
-fn Agenda.new<n>(step_count: Size) -> Agenda<n> {
-  Agenda { is_waiting: List.filled(step_count, false), times_in_vain: List.filled(step_count, 0) }
-}
-
-fn Agenda.add<n>(edit self, steps: [Size]) {
-  for at in steps {
-    if @only_cluster is some(cluster) and @clusters[at] != cluster { continue }
-    if not replace(edit @is_waiting[at], true) {
-      @waiting.push_back(Turn { at, to_sit_out: @times_in_vain[at] })
-    }
-  }
-}
-
-fn Agenda.next<n>(edit self) -> Size? {
-  loop {
-    Turn { at, to_sit_out } = try @waiting.pop_front()
-    if to_sit_out == 0 {
-      @is_waiting[at] = false
-      return at
-    }
-
-    @waiting.push_back(Turn { at, to_sit_out: to_sit_out - 1 })
-  }
-}
-
-fn Agenda.note<n>(edit self, at: Size, was_in_vain: Bool) {
-  @times_in_vain[at] = if was_in_vain { @times_in_vain[at] + 1 } else { 0 }
-  if @times_in_vain[at] == 1 { @revised_in_vain.push(at) }
-}
-
-fn Agenda.clear<n>(edit self) {
-  for turn in @waiting { @is_waiting[turn.at] = false }
-  for at in @revised_in_vain { @times_in_vain[at] = 0 }
-  @waiting.clear()
-  @revised_in_vain.clear()
-  @shrunk.clear()
-}
-
-// Revises the steps in `start`, and then each one that's affected, until no set shrinks. Returns
-// false if one becomes empty. Either way, the agenda then lists the sets that this call shrank.
+// Revises the steps in `start`, and then each one that's affected, until no set shrinks. If it's
+// given a cluster, it only revises the steps within that. Returns false if a set becomes empty.
+// Either way, `work.shrunk` then lists the sets that this call shrank.
 fn NumberLine.propagate<n>(
   self,
   system: System,
   edit sets: [Uncertain<n>],
   start: [Size],
-  edit agenda: Agenda<n>,
+  edit work: Workspace<n>,
   edit powers: Powers,
+  only_in: Cluster? = none,
 ) -> Bool {
   proved require powers.scale() == @points.positive()
   claim powers.scale() == @points.positive()
   claim only_shrank(old sets, sets) and @keeps_solutions(system.steps, old sets, sets)
   claim result or every numbers: Numbers { not @has_values(old sets, system.steps, numbers) }
-  claim only_differ_at(agenda.shrunk, old sets, sets)
+  claim only_differ_at(work.shrunk, old sets, sets)
 
-  agenda.clear()
-  agenda.add(start)
+  work.shrunk.clear()
+  work.agenda.clear()
+  schedule(edit work.agenda, start, only_in)
   loop {
     invariant only_shrank(old sets, sets) and @keeps_solutions(system.steps, old sets, sets)
-    invariant only_differ_at(agenda.shrunk, old sets, sets)
+    invariant only_differ_at(work.shrunk, old sets, sets)
     invariant powers.scale() == @points.positive()
 
-    at = agenda.next() else return true
-    seen = agenda.shrunk.size
-    @revise(system.steps, at, edit sets, edit agenda.shrunk, edit agenda.memory, edit powers)
-    agenda.note(at, was_in_vain: agenda.shrunk.size == seen)
-    for index in seen..agenda.shrunk.size {
-      changed = agenda.shrunk[index]
+    at = work.agenda.next() else return true
+    seen = work.shrunk.size
+    @revise(system.steps, at, edit sets, edit work.shrunk, edit work.memory, edit powers)
+    work.agenda.note(at, was_in_vain: work.shrunk.size == seen)
+    for index in seen..work.shrunk.size {
+      changed = work.shrunk[index]
       if sets[changed].is_empty() { return false }
-      agenda.add(system.affected[changed])
+      schedule(edit work.agenda, system.affected[changed], only_in)
     }
+  }
+}
+
+fn schedule(edit agenda: Agenda, steps: [Size], only_in: Cluster?) {
+  for at in steps {
+    if only_in is some(cluster) and not cluster.has(at) { continue }
+    agenda.add(at)
   }
 }
 

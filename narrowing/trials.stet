@@ -16,9 +16,8 @@ fn NumberLine.try_each_cell<n>(
   claim result or every numbers: Numbers { not @has_values(old sets, system.steps, numbers) }
 
   found = clusters.of(system.steps, sets.map(set => set.cells))
-  var agenda = Agenda<n>(sets.size)
-  var trials = Trials { sets: copy sets, agenda: Agenda<n>(sets.size) }
-  trials.agenda.clusters = found.of_step
+  var work = Workspace<n>(sets.size)
+  var trials = Trials { sets: copy sets, work: Workspace<n>(sets.size) }
 
   // Cheap trials go first, since they may leave little for the others to do. Later passes go back
   // and forth, so that what's learned at either end of a chain takes just one to reach the other.
@@ -34,7 +33,7 @@ fn NumberLine.try_each_cell<n>(
       invariant only_shrank(old sets, sets) and @keeps_solutions(system.steps, old sets, sets)
 
       var left = sets[at].cells
-      for cluster in found.loops[at] {
+      for number in found.loops[at] {
         invariant every numbers: Numbers {
           if @has_values(sets, system.steps, numbers)
               and true_value(system.steps, at, numbers) is some(x) {
@@ -42,6 +41,7 @@ fn NumberLine.try_each_cell<n>(
           }
         }
 
+        cluster = found.cluster(number)
         left = left.without(@refuted(system, sets, at, left, cluster, edit trials, edit powers))
       }
 
@@ -51,13 +51,13 @@ fn NumberLine.try_each_cell<n>(
       spec before = sets
       sets[at].cells = sets[at].cells.intersection(left)
       prove @keeps_solutions(system.steps, before, sets)
-      if not @propagate(system, edit sets, system.affected[at], edit agenda, edit powers) {
+      if not @propagate(system, edit sets, system.affected[at], edit work, edit powers) {
         return false
       }
 
-      catch_up(edit trials.sets, sets, at, agenda.shrunk)
+      catch_up(edit trials.sets, sets, at, work.shrunk)
       trials.forget(found.loops[at])
-      for changed in agenda.shrunk { trials.forget(found.loops[changed]) }
+      for changed in work.shrunk { trials.forget(found.loops[changed]) }
       has_shrunk = true
     }
 
@@ -71,7 +71,7 @@ fn NumberLine.try_each_cell<n>(
 // each name that are known to pass there, until one of the cluster's sets shrinks.
 type Trials<n> {
   sets: List<Uncertain<n>>,
-  agenda: Agenda<n>,
+  work: Workspace<n>,
   passed: Map<Size, Map<Size, Cells<n>>> = Map(),
 }
 
@@ -88,7 +88,7 @@ fn NumberLine.refuted<n>(
   sets: [Uncertain<n>],
   at: Size,
   cells: Cells<n>,
-  cluster: Size,
+  cluster: Cluster,
   edit trials: Trials<n>,
   edit powers: Powers,
 ) -> Cells<n> {
@@ -101,11 +101,10 @@ fn NumberLine.refuted<n>(
     }
   }
 
-  edit passed = trials.passed.get_or_insert(cluster, Map())
+  edit passed = trials.passed.get_or_insert(cluster.number, Map())
   untried = cells.without(passed.get_or_insert(at, Cells<n>.empty()))
   if untried.is_empty() { return untried }
 
-  trials.agenda.only_cluster = cluster
   var ruled_out = Cells<n>.empty()
   span = untried.span()
   for cell in span.first..span.last + 1 {
@@ -129,12 +128,13 @@ fn NumberLine.refuted<n>(
       }
     }
 
-    if @propagate(system, edit trials.sets, system.affected[at], edit trials.agenda, edit powers) {
+    start = system.affected[at]
+    if @propagate(system, edit trials.sets, start, edit trials.work, edit powers, cluster) {
       passed[at].add(Run.single(cell))
 
       // If that left another name just one cell, then its trial would end with the same sets or
       // more.
-      for other in trials.agenda.shrunk {
+      for other in trials.work.shrunk {
         if system.steps[other] is :named(_) and trials.sets[other].cells.count() == 1 {
           passed.get_or_insert(other, Cells<n>.empty()).add(trials.sets[other].cells.span())
         }
@@ -143,7 +143,7 @@ fn NumberLine.refuted<n>(
       ruled_out.add(Run.single(cell))
     }
 
-    catch_up(edit trials.sets, sets, at, trials.agenda.shrunk)
+    catch_up(edit trials.sets, sets, at, trials.work.shrunk)
   }
 
   ruled_out
