@@ -63,10 +63,12 @@ pub fn NumberLine.narrow<n>(
   may_divide_by_zero = system.named.any((name, _) => values[name].may_divide_by_zero)
   prove may_divide_by_zero == has_flagged_name(equations, values)
   var work = Workspace<n>(sets.size), powers = @powers()
-  every_step: List<Size> = List.filled_by(sets.size, at => at)
-  is_possible = @propagate(system, edit sets, every_step, edit work, edit powers)
-    and (effort == :quick or @try_each_cell(system, edit sets, edit powers))
-    and (effort != :precise or @narrow_precisely(equations, system, edit sets, edit powers))
+  is_possible = match effort {
+    :quick => @propagate_all(system, edit sets, edit work, edit powers)
+    :thorough => @narrow_thoroughly(system, edit sets, edit work, edit powers)
+    :precise => @narrow_precisely(equations, system, edit sets, edit work, edit powers)
+  }
+
   if not is_possible and not may_divide_by_zero { return none }
 
   prove only_shrank(start, sets) and @keeps_solutions_of(equations, system, start, sets)

@@ -53,32 +53,29 @@ fn NumberLine.tightened<n>(
   }
 }
 
-// Takes over from thorough narrowing, and then takes turns with it until neither removes a cell.
+// Takes turns between thorough narrowing and trying combinations, until neither removes a cell.
 // Returns false if there's no solution.
 fn NumberLine.narrow_precisely<n>(
   self,
   equations: [Equation],
   system: System,
   edit sets: [Uncertain<n>],
+  edit work: Workspace<n>,
   edit powers: Powers,
 ) -> Bool {
   proved require powers.scale() == @points.positive()
   claim only_shrank(old sets, sets) and @keeps_solutions_of(equations, system, old sets, sets)
   claim result or @has_no_solution(equations, system, old sets)
 
-  var tried = Map<Size, Choices>(), work = Workspace<n>(sets.size)
+  var tried = Map<Size, Choices>()
   loop {
     invariant powers.scale() == @points.positive()
     invariant only_shrank(old sets, sets) and @keeps_solutions_of(equations, system, old sets, sets)
 
+    if not @narrow_thoroughly(system, edit sets, edit work, edit powers) { return false }
     before = copy sets
     if not @try_combinations(equations, system, edit sets, edit tried) { return false }
     if sets == before { return true }
-
-    every_step: List<Size> = List.filled_by(sets.size, at => at)
-    is_possible = @propagate(system, edit sets, every_step, edit work, edit powers)
-      and @try_each_cell(system, edit sets, edit powers)
-    if not is_possible { return false }
   }
 }
 

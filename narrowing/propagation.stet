@@ -8,6 +8,23 @@ type Workspace<n> { agenda: Agenda, shrunk: List<Size> = [], memory: Memory<n> =
 
 fn Workspace.new<n>(step_count: Size) -> Workspace<n> { Workspace { agenda: Agenda(step_count) } }
 
+// Revises every step until no set shrinks. Returns false if one becomes empty.
+fn NumberLine.propagate_all<n>(
+  self,
+  system: System,
+  edit sets: [Uncertain<n>],
+  edit work: Workspace<n>,
+  edit powers: Powers,
+) -> Bool {
+  proved require powers.scale() == @points.positive()
+  claim powers.scale() == @points.positive()
+  claim only_shrank(old sets, sets) and @keeps_solutions(system.steps, old sets, sets)
+  claim result or every numbers: Numbers { not @has_values(old sets, system.steps, numbers) }
+
+  every_step: List<Size> = List.filled_by(sets.size, at => at)
+  @propagate(system, edit sets, every_step, edit work, edit powers)
+}
+
 // Revises the steps in `start`, and then each one that's affected, until no set shrinks. If it's
 // given a cluster, it only revises the steps within that. Returns false if a set becomes empty.
 // Either way, `work.shrunk` then lists the sets that this call shrank.

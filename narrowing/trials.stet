@@ -2,6 +2,24 @@
 
 part of sorn
 
+// Passes whole sets through every step, and then tries each cell. Returns false if a set becomes
+// empty.
+fn NumberLine.narrow_thoroughly<n>(
+  self,
+  system: System,
+  edit sets: [Uncertain<n>],
+  edit work: Workspace<n>,
+  edit powers: Powers,
+) -> Bool {
+  proved require powers.scale() == @points.positive()
+  claim powers.scale() == @points.positive()
+  claim only_shrank(old sets, sets) and @keeps_solutions(system.steps, old sets, sets)
+  claim result or every numbers: Numbers { not @has_values(old sets, system.steps, numbers) }
+
+  @propagate_all(system, edit sets, edit work, edit powers)
+    and @try_each_cell(system, edit sets, edit powers)
+}
+
 // Removes each cell of a name's set that leads to an empty set when it's that name's only cell,
 // until none does. Returns false if a set becomes empty.
 fn NumberLine.try_each_cell<n>(
