@@ -123,13 +123,6 @@ pub fn Fraction.is_below(self, other: Fraction) -> Bool {
   i128(@numerator) * other.denominator < i128(other.numerator) * @denominator
 }
 
-// Returns -1, 0 or 1, as this number is below, equal to or above `other`.
-pub fn Fraction.compare(self, other: Fraction) -> Int {
-  claim result == order(@value(), other.value())
-
-  if @is_below(other) { -1 } else { Int(other.is_below(self)) }
-}
-
 // A sum or a product of two fractions, which always fits. It isn't reduced, since it's only made to
 // be compared.
 pub type Wide { numerator: i128, denominator: i128 } where denominator > 0

@@ -53,7 +53,6 @@ test "a fraction reads back from its text" (numerator: Numerator, denominator: D
 expect Fraction(-6, 4).reciprocal() == Fraction(-2, 3)
 expect Fraction(3, 4).checked_div(Fraction(-9, 2)) == Fraction(-1, 6)
 expect Fraction(1, 3).is_below(Fraction(1, 2)) and not Fraction(1, 2).is_below(Fraction(2, 4))
-expect [1, 2, 3].map(quarters => Fraction(quarters, 4).compare(Fraction(1, 2))) == [-1, 0, 1]
 expect sum(Fraction(1, 10), Fraction(2, 10)).compare(Fraction(3, 10)) == 0
 
 test "results that need more than 128 bits to compare are still exact" {

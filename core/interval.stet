@@ -83,7 +83,10 @@ fn exact_cell(line: Points, value: Exact) -> Int {
   claim result == line.cell(value.value())
 
   magnitude = if value.sign() < 0 { value.negated() } else { value }
-  cell = line.search(point => Exact(point).compare(magnitude))
+  cell = line.search(
+    point => Exact(point).compare(magnitude) < 0,
+    point => Exact(point).compare(magnitude) > 0,
+  )
   proof points.search_finds_cell(line, value.value(), cell)
   if value.sign() < 0 { -cell } else { cell }
 }

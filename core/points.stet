@@ -116,16 +116,20 @@ pub fn Points.cell_of(self, value: Fraction) -> Int {
   claim result == @cell(value.value())
 
   magnitude = value.abs()
-  cell = @search(point => point.compare(magnitude))
+  cell = @search(point => point.is_below(magnitude), point => magnitude.is_below(point))
   proof search_finds_cell(self, value.value(), cell)
   if value.numerator < 0 { -cell } else { cell }
 }
 
-// Returns the cell of a number that isn't negative, whatever its type. `compare` returns -1, 0 or
-// 1, as a point is below, equal to or above that number.
-pub inline fn Points.search(self, compare: fn(Fraction) -> Int) -> Int {
-  below = @rising.partition_point(point => compare(point) < 0)
-  is_point = @rising.get(below) is some(point) and compare(point) == 0
+// Returns the cell of a number that isn't negative, whatever its type. The two functions say
+// whether a point is below or above that number.
+pub inline fn Points.search(
+  self,
+  is_below: fn(Fraction) -> Bool,
+  is_above: fn(Fraction) -> Bool,
+) -> Int {
+  below = @rising.partition_point(point => is_below(point))
+  is_point = @rising.get(below) is some(point) and not is_above(point)
   if is_point { 2 * below } else { 2 * below - 1 }
 }
 
