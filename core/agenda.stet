@@ -16,13 +16,13 @@ pub fn Agenda.new(step_count: Size) -> Agenda {
   Agenda { is_waiting: List.filled(step_count, false), times_in_vain: List.filled(step_count, 0) }
 }
 
-pub fn Agenda.add(edit self, at: Size) {
+pub inline fn Agenda.add(edit self, at: Size) {
   if not replace(edit @is_waiting[at], true) {
     @waiting.push_back(Turn { at, to_sit_out: @times_in_vain[at] })
   }
 }
 
-pub fn Agenda.next(edit self) -> Size? {
+pub inline fn Agenda.next(edit self) -> Size? {
   loop {
     Turn { at, to_sit_out } = try @waiting.pop_front()
     if to_sit_out == 0 {
