@@ -19,10 +19,10 @@ fn NumberLine.left_operands<n>(
   }
 
   match operator {
-    :add => @apply_quickly(:subtract, results, right)
-    :subtract => @apply_quickly(:add, results, right)
+    :add => @apply_in_cheaper_order(:subtract, results, right)
+    :subtract => @apply_in_cheaper_order(:add, results, right)
     :multiply => @factors(results, right)
-    :divide => @apply_quickly(:multiply, results, right.without_zero())
+    :divide => @apply_in_cheaper_order(:multiply, results, right.without_zero())
   }
 }
 
@@ -43,8 +43,8 @@ fn NumberLine.right_operands<n>(
   }
 
   match operator {
-    :add => @apply_quickly(:subtract, results, left)
-    :subtract => @apply_quickly(:subtract, left, results)
+    :add => @apply_in_cheaper_order(:subtract, results, left)
+    :subtract => @apply_in_cheaper_order(:subtract, left, results)
     :multiply => @factors(results, left)
     :divide => @factors(left, results).without_zero()
   }
@@ -64,7 +64,7 @@ fn NumberLine.factors<n>(self, products: Uncertain<n>, other: Uncertain<n>) -> U
   if products.has_zero() and other.has_zero() {
     @everything()
   } else {
-    @apply_quickly(:divide, products, other)
+    @apply_in_cheaper_order(:divide, products, other)
   }
 }
 
@@ -74,7 +74,7 @@ fn Uncertain.without_zero<n>(self) -> Uncertain<n> {
 
 // Is like `apply`, but puts the set with fewer runs first, since an operation reads all the words
 // of its second set again for each run of its first.
-fn NumberLine.apply_quickly<n>(
+fn NumberLine.apply_in_cheaper_order<n>(
   self,
   operator: Operator,
   a: Uncertain<n>,

@@ -100,21 +100,23 @@ fn NumberLine.revise<n>(
     :binary(operator, a, b) => {
       proof results_are_given(@points, operator)
 
-      for unknown in [Unknown.result, :left, :right] {
-        (sought, first, second) = match unknown {
-          :result => (at, a, b)
-          :left => (a, b, at)
-          :right => (b, a, at)
+      for unknown in [Role.result, :left, :right] {
+        relation = Relation {
+          operator,
+          left: sets[a].cells,
+          right: sets[b].cells,
+          result: sets[at].cells,
         }
 
         // If a set's only cell is impossible, then solving for any other set empties that one. So
         // there's no need to solve for it too, which is slow if both of the others are scattered.
-        (wanted, x, y) = (sets[sought].cells, sets[first].cells, sets[second].cells)
-        if wanted.count() == 1 and (unknown != :result or x.count() > 1 or y.count() > 1) {
+        if relation.cells(unknown).count() == 1
+            and (unknown != :result or relation.left.count() > 1 or relation.right.count() > 1) {
           continue
         }
 
-        possible = @solve_again(wanted, unknown, operator, x, y, at, edit memory)
+        sought = unknown.pick(a, b, at)
+        possible = @solve_by_changes(relation, unknown, at, edit memory)
         prove every numbers: Numbers {
           if @has_values(sets, steps, numbers)
               and true_value(steps, sought, numbers) is some(value) {

@@ -1,202 +1,192 @@
-// Working out one of the three numbers in `left operator right = result` from the other two, which
-// are always passed in that order.
+// Working out one of the three numbers in `left operator right = result` from the other two.
+//
+// There are three ways, which all keep the same cells of the unknown's set. Each goes on to the
+// ones below it, and is only there to save time on scattered sets:
+// - `solve_by_changes` starts from the last answer, and only looks at what has changed since.
+// - `solve_by_blocks` skips the parts of the known sets that can't add to the answer.
+// - `solve_by_pairs` combines every run of one known set with every run of the other.
 
 part of sorn
 
-type Unknown = left | right | result
+type Role = left | right | result
 
-// True if numbers in the cells i and j can be the two that are known, with the unknown in `cell`.
-spec fn Unknown.can_be_in(
-  self,
-  cell: Int,
-  line: Points,
+// Returns the two roles that are known when this one is the unknown.
+table Role.others(self) -> (Role, Role) {
+  :left   => (:right, :result)
+  :right  => (:left, :result)
+  :result => (:left, :right)
+}
+
+// The sets of the three numbers in `left operator right = result`.
+type Relation<n> {
   operator: Operator,
-  i: Int,
-  j: Int,
-) -> Bool {
-  match self {
-    :left => gives(line, cell, operator, i, j)
-    :right => gives(line, i, operator, cell, j)
-    :result => gives(line, i, operator, j, cell)
+  left: read Cells<n>,
+  right: read Cells<n>,
+  result: read Cells<n>,
+}
+
+fn Relation.cells<n>(self, role: Role) -> read Cells<n> {
+  match role {
+    :left => @left
+    :right => @right
+    :result => @result
   }
 }
 
-// True if `kept` is a part of `wanted`, and has each of its cells that the unknown can be in.
+// Returns the same relation, with another set in one role.
+fn Relation.having<n>(self, role: Role, cells: Cells<n>) -> Relation<n> {
+  match role {
+    :left => Relation { ..self, left: cells }
+    :right => Relation { ..self, right: cells }
+    :result => Relation { ..self, result: cells }
+  }
+}
+
+// Picks this role's one out of three cells or steps.
+fn Role.pick<T: Plain>(self, left: T, right: T, outcome: T) -> T {
+  match self {
+    :left => left
+    :right => right
+    :result => outcome
+  }
+}
+
+// True if numbers in these cells of the three sets satisfy the relation.
+spec fn Relation.is_met_in<n>(self, line: Points, i: Int, j: Int, k: Int) -> Bool {
+  @left.holds(i) and @right.holds(j) and @result.holds(k) and gives(line, i, @operator, j, k)
+}
+
+// True if `kept` is a part of the unknown's set, and has each of its cells that's possible.
 spec fn NumberLine.keeps_possible<n>(
   self,
   kept: Cells<n>,
-  wanted: Cells<n>,
-  unknown: Unknown,
-  operator: Operator,
-  a: Cells<n>,
-  b: Cells<n>,
+  relation: Relation<n>,
+  unknown: Role,
 ) -> Bool {
-  (every cell: Int { wanted.holds(cell) or not kept.holds(cell) }) and every i: Int {
-    every j: Int {
-      every cell: Int {
-        if a.holds(i) and b.holds(j) and unknown.can_be_in(cell, @points, operator, i, j) {
-          kept.holds(cell) == wanted.holds(cell)
+  (every cell: Int { relation.cells(unknown).holds(cell) or not kept.holds(cell) })
+    and every i: Int {
+      every j: Int {
+        every k: Int {
+          if relation.is_met_in(@points, i, j, k) { kept.holds(unknown.pick(i, j, k)) }
         }
       }
     }
-  }
 }
 
-fn NumberLine.solve<n>(
-  self,
-  unknown: Unknown,
-  operator: Operator,
-  a: Cells<n>,
-  b: Cells<n>,
-) -> Cells<n> {
-  claim every i: Int {
-    every j: Int {
-      every cell: Int {
-        if a.holds(i) and b.holds(j) and unknown.can_be_in(cell, @points, operator, i, j) {
-          result.holds(cell)
-        }
-      }
-    }
-  }
-
-  (x, y) = (@holding(a), @holding(b))
-  match unknown {
-    :left => @left_operands(operator, x, y).cells
-    :right => @right_operands(operator, x, y).cells
-    :result => @apply_quickly(operator, x, y).cells
-  }
-}
-
-// Each cell of `found` is one that `solve` gives for a and b.
-type Solved<n> { a: Cells<n>, b: Cells<n>, found: Cells<n> }
+// Each cell of `found` was possible with these sets, in the order of the unknown's `others`.
+type Solved<n> { first: Cells<n>, second: Cells<n>, found: Cells<n> }
 
 // For each unknown of each step, the last time that it was solved for from scattered sets.
-type Memory<n> = Map<(Size, Unknown), Solved<n>>
+type Memory<n> = Map<(Size, Role), Solved<n>>
 
-// Is like `solve_within`, for the step `at`, but only looks for the cells that are in doubt.
+// Solves the relation of the step `at`, but only looks for the cells that are in doubt.
 //
 // Equations can pass a hole round and round, leaving a new one each time. That takes thousands of
 // rounds, so a round's work has to go by what it changes, and not by all the holes so far.
-fn NumberLine.solve_again<n>(
+fn NumberLine.solve_by_changes<n>(
   self,
-  wanted: Cells<n>,
-  unknown: Unknown,
-  operator: Operator,
-  a: Cells<n>,
-  b: Cells<n>,
+  relation: Relation<n>,
+  unknown: Role,
   at: Size,
   edit memory: Memory<n>,
 ) -> Cells<n> {
-  claim @keeps_possible(result, wanted, unknown, operator, a, b)
+  claim @keeps_possible(result, relation, unknown)
 
-  if is_small(a, b) { return wanted.intersection(@solve(unknown, operator, a, b)) }
+  if relation.is_small(unknown) { return @solve_by_pairs(relation, unknown) }
 
   var found = Cells<n>.empty()
-  if memory.get((at, unknown)) is some(last) {
-    found = @still_found(last, wanted, unknown, operator, a, b)
+  if memory.get((at, unknown)) is some(last) { found = @still_found(last, relation, unknown) }
+
+  doubted = relation.cells(unknown).without(found)
+  found = found.union(@trim_and_solve(relation.having(unknown, doubted), unknown))
+  (first, second) = unknown.others()
+  memory[(at, unknown)] = Solved {
+    first: relation.cells(first),
+    second: relation.cells(second),
+    found,
   }
 
-  found = found.union(@solve_nearby(wanted.without(found), unknown, operator, a, b))
-  memory[(at, unknown)] = Solved { a, b, found }
   found
 }
 
-// Returns the cells of `wanted` that were found last time, apart from any that may have come from
-// a cell that a or b has lost since. If they've lost much, it's quicker to start afresh.
+// Returns the unknown's cells that were found last time, apart from any that may have come from a
+// cell that a known set has lost since. If they've lost much, it's quicker to start afresh.
 fn NumberLine.still_found<n>(
   self,
   last: Solved<n>,
-  wanted: Cells<n>,
-  unknown: Unknown,
-  operator: Operator,
-  a: Cells<n>,
-  b: Cells<n>,
+  relation: Relation<n>,
+  unknown: Role,
 ) -> Cells<n> {
   claim every cell: Int {
-    if result.holds(cell) { wanted.holds(cell) }
+    if result.holds(cell) { relation.cells(unknown).holds(cell) }
   }
 
-  (a_lost, b_lost) = (last.a.without(a), last.b.without(b))
-  if 4 * (pair_count(a_lost, last.b) + pair_count(a, b_lost)) > pair_count(a, b) {
-    return Cells<n>.empty()
-  }
+  (first, second) = unknown.others()
+  first_lost = last.first.without(relation.cells(first))
+  second_lost = last.second.without(relation.cells(second))
+  from_first = relation.having(first, first_lost).having(second, last.second)
+  from_second = relation.having(second, second_lost)
+  lost_pairs = from_first.pair_count(unknown) + from_second.pair_count(unknown)
+  if 4 * lost_pairs > relation.pair_count(unknown) { return Cells<n>.empty() }
 
-  var found = last.found.intersection(wanted)
-  found = found.without(@solve_within(found, unknown, operator, a_lost, last.b))
-  found.without(@solve_within(found, unknown, operator, a, b_lost))
+  var found = last.found.intersection(relation.cells(unknown))
+  found = found.without(@solve_by_blocks(from_first.having(unknown, found), unknown))
+  found.without(@solve_by_blocks(from_second.having(unknown, found), unknown))
 }
 
-// Is like `solve_within`. If `wanted` has few runs, it first works backward from them, so as to
-// leave out the parts of a scattered set that can't lead there.
-fn NumberLine.solve_nearby<n>(
-  self,
-  wanted: Cells<n>,
-  unknown: Unknown,
-  operator: Operator,
-  a: Cells<n>,
-  b: Cells<n>,
-) -> Cells<n> {
-  claim @keeps_possible(result, wanted, unknown, operator, a, b)
+// Solves by blocks. If the unknown has few runs, it first works backward from them, so as to leave
+// out the parts of a scattered set that can't lead there.
+fn NumberLine.trim_and_solve<n>(self, relation: Relation<n>, unknown: Role) -> Cells<n> {
+  claim @keeps_possible(result, relation, unknown)
 
-  var near_a = a, near_b = b
-  if is_small(wanted, b) {
-    near_a = a.intersection(match unknown {
-      :left => @solve(:right, operator, wanted, b)
-      :right => @solve(:left, operator, wanted, b)
-      :result => @solve(:left, operator, b, wanted)
-    })
-  } else if is_small(wanted, a) {
-    near_b = b.intersection(match unknown {
-      :left => @solve(:result, operator, wanted, a)
-      :right => @solve(:result, operator, a, wanted)
-      :result => @solve(:right, operator, a, wanted)
-    })
+  (first, second) = unknown.others()
+  for known in [first, second] {
+    if relation.is_small(known) {
+      trimmed = @solve_by_pairs(relation, known)
+      return @solve_by_blocks(relation.having(known, trimmed), unknown)
+    }
   }
 
-  @solve_within(wanted, unknown, operator, near_a, near_b)
+  @solve_by_blocks(relation, unknown)
 }
 
-// Returns the cells of `wanted` that `solve` gives for a and b.
-//
-// `solve` combines every run of a with every run of b, and scattered sets have millions of such
-// pairs. So this halves the sets into blocks, and skips each block that couldn't give a cell that's
-// still missing even if its holes were filled.
-fn NumberLine.solve_within<n>(
-  self,
-  wanted: Cells<n>,
-  unknown: Unknown,
-  operator: Operator,
-  a: Cells<n>,
-  b: Cells<n>,
-) -> Cells<n> {
-  claim @keeps_possible(result, wanted, unknown, operator, a, b)
+// Scattered sets have millions of pairs of runs. So this halves the known sets into blocks, and
+// skips each block that couldn't give a cell that's still missing even if its holes were filled.
+fn NumberLine.solve_by_blocks<n>(self, relation: Relation<n>, unknown: Role) -> Cells<n> {
+  claim @keeps_possible(result, relation, unknown)
 
-  if wanted.is_empty() or a.is_empty() or b.is_empty() { return Cells<n>.empty() }
-  if is_small(a, b) { return wanted.intersection(@solve(unknown, operator, a, b)) }
+  if Role.all.any(role => relation.cells(role).is_empty()) { return Cells<n>.empty() }
+  if relation.is_small(unknown) { return @solve_by_pairs(relation, unknown) }
 
-  var missing = wanted
+  (first, second) = unknown.others()
+  var missing = copy relation.cells(unknown)
   var blocks: List<(Run, Run)> = [(@whole(), @whole())]
-  while blocks.pop() is some((a_part, b_part)) {
+  while blocks.pop() is some((first_part, second_part)) {
     invariant every i: Int {
       every j: Int {
-        every cell: Int {
-          if a.holds(i) and b.holds(j) and unknown.can_be_in(cell, @points, operator, i, j) {
-            not missing.holds(cell) or any block in blocks { block.0.has(i) and block.1.has(j) }
+        every k: Int {
+          if relation.is_met_in(@points, i, j, k) and missing.holds(unknown.pick(i, j, k)) {
+            any block in blocks {
+              block.0.has(first.pick(i, j, k)) and block.1.has(second.pick(i, j, k))
+            }
           }
         }
       }
     }
 
-    (x, y) = (a.intersection(Cells<n>.of(a_part)), b.intersection(Cells<n>.of(b_part)))
-    if is_small(x, y) {
-      missing = missing.without(@solve(unknown, operator, x, y))
+    x = relation.cells(first).intersection(Cells<n>.of(first_part))
+    y = relation.cells(second).intersection(Cells<n>.of(second_part))
+    within = relation.having(unknown, missing).having(first, x).having(second, y)
+    if within.is_small(unknown) {
+      missing = missing.without(@solve_by_pairs(within, unknown))
       if missing.is_empty() { break }
       continue
     }
 
     (x_span, y_span) = (x.span(), y.span())
-    at_most = @solve(unknown, operator, Cells<n>.of(x_span), Cells<n>.of(y_span))
-    if at_most.intersection(missing).is_empty() { continue }
+    (x_filled, y_filled) = (Cells<n>.of(x_span), Cells<n>.of(y_span))
+    filled = within.having(first, x_filled).having(second, y_filled)
+    if @solve_by_pairs(filled, unknown).is_empty() { continue }
     if x.run_count() >= y.run_count() {
       (low, high) = x_span.halves()
       blocks.extend([(low, y_span), (high, y_span)])
@@ -206,11 +196,27 @@ fn NumberLine.solve_within<n>(
     }
   }
 
-  wanted.without(missing)
+  relation.cells(unknown).without(missing)
 }
 
-// True if combining every two runs of these sets is about as quick as splitting them would be,
-// which takes several passes over their n words.
-fn is_small<n>(a: Cells<n>, b: Cells<n>) -> Bool { pair_count(a, b) <= max(256, 4 * n) }
+fn NumberLine.solve_by_pairs<n>(self, relation: Relation<n>, unknown: Role) -> Cells<n> {
+  claim @keeps_possible(result, relation, unknown)
 
-fn pair_count<n>(a: Cells<n>, b: Cells<n>) -> Int { a.run_count() * b.run_count() }
+  Relation { operator, left, right, result: results } = relation
+  possible = match unknown {
+    :left => @left_operands(operator, @holding(right), @holding(results))
+    :right => @right_operands(operator, @holding(left), @holding(results))
+    :result => @apply_in_cheaper_order(operator, @holding(left), @holding(right))
+  }
+
+  relation.cells(unknown).intersection(possible.cells)
+}
+
+// True if solving by pairs is about as quick as splitting the known sets would be, which takes
+// several passes over their n words.
+fn Relation.is_small<n>(self, unknown: Role) -> Bool { @pair_count(unknown) <= max(256, 4 * n) }
+
+fn Relation.pair_count<n>(self, unknown: Role) -> Int {
+  (first, second) = unknown.others()
+  @cells(first).run_count() * @cells(second).run_count()
+}
