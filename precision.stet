@@ -67,69 +67,85 @@ fn NumberLine.narrow_precisely<n>(
   claim only_shrank(old sets, sets) and @keeps_solutions_of(equations, system, old sets, sets)
   claim result or @has_no_solution(equations, system, old sets)
 
-  var tried = Map<Size, Choices>()
+  var histories = equations.map(equation => History(equation.steps))
   loop {
     invariant powers.scale() == @points.positive()
     invariant only_shrank(old sets, sets) and @keeps_solutions_of(equations, system, old sets, sets)
 
     if not @narrow_thoroughly(system, edit sets, edit work, edit powers) { return false }
     before = copy sets
-    if not @try_combinations(equations, system, edit sets, edit tried) { return false }
+    if not @try_combinations(equations, system, edit sets, edit histories) { return false }
     if sets == before { return true }
   }
 }
 
-// Revises each equation until none removes a cell. `tried` has the latest choices for each
-// from which it would remove nothing more.
+// Revises each equation until none removes a cell. Returns false if there's no solution.
 fn NumberLine.try_combinations<n>(
   self,
   equations: [Equation],
   system: System,
   edit sets: [Uncertain<n>],
-  edit tried: Map<Size, Choices>,
+  edit histories: [History],
 ) -> Bool {
   claim only_shrank(old sets, sets) and @keeps_solutions_of(equations, system, old sets, sets)
   claim result or @has_no_solution(equations, system, old sets)
 
-  // A step that's too large for some sets may not be for smaller ones, or the other way round. So
-  // what its equation keeps can depend on the order, and says nothing about the next time.
-  always_fits = equations.map(equation => combinations.always_fits(equation.steps))
-  may_reorder = not always_fits.has(false)
-
-  // The equations that were slow last time wait until the quick ones have gone all their rounds.
-  var is_quick = List.filled(equations.size, false), only_quick = false
+  // What an equation keeps can depend on the order, if one of its steps may be too large.
+  may_reorder = histories.all(history => history.always_fits)
   loop {
     invariant only_shrank(old sets, sets) and @keeps_solutions_of(equations, system, old sets, sets)
 
-    var is_settled = true
-    for index, equation in equations {
+    var round = @take_round(:every_equation, equations, system, edit sets, edit histories)
+    if round == :settled { return true }
+
+    // The costly equations wait until the cheap ones have gone all their rounds.
+    while may_reorder and round == :revised {
       invariant only_shrank(old sets, sets)
         and @keeps_solutions_of(equations, system, old sets, sets)
+      invariant round != :no_solution or @has_no_solution(equations, system, old sets)
 
-      if only_quick and not is_quick[index] { continue }
-      choices = @choices(equation.steps, system, sets)
-      if tried.get(index) == choices { continue }
-
-      doubts = if always_fits[index] and tried.get(index) is some(last) {
-        combinations.doubted<n>(@points, equation.steps, last, choices)
-      } else {
-        none
-      }
-
-      if not @revise_precisely(equation.steps, choices, doubts, system, edit sets) { return false }
-      tried[index] = if always_fits[index] {
-        @choices(equation.steps, system, sets)
-      } else {
-        choices
-      }
-
-      is_quick[index] = doubts is some(all) and all.all((_, cells) => cells.count() <= 64)
-      is_settled = false
+      round = @take_round(:cheap_equations, equations, system, edit sets, edit histories)
     }
 
-    if is_settled and not only_quick { return true }
-    only_quick = may_reorder and not is_settled
+    if round == :no_solution { return false }
   }
+}
+
+type Turns = every_equation | cheap_equations
+
+// A round is `settled` if none of its equations needed revising.
+type Round = settled | revised | no_solution
+
+// Revises, in order, those of the equations whose turn it is and that have cells in doubt.
+fn NumberLine.take_round<n>(
+  self,
+  turns: Turns,
+  equations: [Equation],
+  system: System,
+  edit sets: [Uncertain<n>],
+  edit histories: [History],
+) -> Round {
+  claim only_shrank(old sets, sets) and @keeps_solutions_of(equations, system, old sets, sets)
+  claim result != :no_solution or @has_no_solution(equations, system, old sets)
+
+  var round = Round.settled
+  for index, equation in equations {
+    invariant only_shrank(old sets, sets) and @keeps_solutions_of(equations, system, old sets, sets)
+    invariant round != :no_solution
+
+    edit history = histories[index]
+    if turns == :cheap_equations and not history.was_cheap() { continue }
+    choices = @choices(equation.steps, system, sets)
+    doubts = history.doubts<n>(@points, equation.steps, choices) else continue
+    if not @revise_precisely(equation.steps, choices, doubts, system, edit sets) {
+      return :no_solution
+    }
+
+    history.note(choices, doubts, left: @choices(equation.steps, system, sets))
+    round = :revised
+  }
+
+  round
 }
 
 // Returns the cells that are left for each name in these steps.
@@ -151,12 +167,12 @@ fn NumberLine.choices<n>(self, steps: [Step], system: System, sets: [Uncertain<n
 }
 
 // Keeps the cells that are in some combination whose two sides share a number. Returns false if
-// there's no such combination. If there are `doubts`, all the other cells are known to be in one.
+// there's no such combination. The cells that aren't in doubt are known to be in one.
 fn NumberLine.revise_precisely<n>(
   self,
   steps: [Step],
   choices: Choices,
-  doubts: Map<Text, Cells<n>>?,
+  doubts: Doubts<n>,
   system: System,
   edit sets: [Uncertain<n>],
 ) -> Bool {
@@ -182,10 +198,9 @@ fn NumberLine.revise_precisely<n>(
     }
 
     at = system.named[name]
-    ruled_out = if doubts is some(cells) {
-      combinations.ruled_out_again(@points, steps, choices, name, cells[name])
-    } else {
-      combinations.ruled_out(@points, steps, choices, name, sets[at].cells)
+    ruled_out = match doubts {
+      :every_cell => combinations.ruled_out(@points, steps, choices, name, sets[at].cells)
+      :only(cells) => combinations.ruled_out_again(@points, steps, choices, name, cells[name])
     }
 
     sets[at].cells = sets[at].cells.without(ruled_out)

@@ -24,6 +24,7 @@ import ./core/clusters { Cluster }
 import ./core/combinations { Choices }
 import ./core/decimals { Places, max_places }
 import ./core/fraction
+import ./core/history { Doubts, History }
 import ./core/law { Law }
 import ./core/operation { Operation, max_cell }
 import ./core/points { Points, is_needed }
