@@ -6,6 +6,20 @@
 
 part of combinations
 
+// These three only trade one cost against another, and change no answer.
+//
+// It takes little longer to work out a step for a set of this many runs than for one, so finding
+// its nearby cells wouldn't pay.
+const most_runs_untrimmed = 8
+
+// `reach` stops halving while this many parts are waiting. With so many that may have a solution,
+// more halving would cost more than it's likely to rule out.
+const most_parts_waiting = 8
+
+// A step combines every run of one operand with every run of the other. So if the other names have
+// more ways than this to pick their runs, `reach` fills their holes.
+const most_ways_unfilled = 8
+
 // True if no step of these can be too large, whatever its names pick. Then a cell is kept just when
 // it's in a combination whose sides share a number, however the search goes about it.
 pub fn always_fits(steps: [Step]) -> Bool {
@@ -90,7 +104,7 @@ pub fn ruled_out_again<n>(
       }
     }
 
-    if other == name or runs.size <= few_runs { continue }
+    if other == name or runs.size <= most_runs_untrimmed { continue }
     reached = reach<n>(line, steps, choices, name, doubts.run_list(), other)
     near[other] = Cells<n>.of_runs(runs).intersection(reached).run_list()
     if near[other].is_empty() { return cells }
@@ -98,9 +112,6 @@ pub fn ruled_out_again<n>(
 
   cells.intersection(ruled_out(line, steps, near, name, cells))
 }
-
-// It takes little longer to work out a step for this many runs than for one.
-const few_runs = 8
 
 // Returns the cells that the name `to` may pick in a solution where `from` is in one of these runs.
 // To be quick, it's rough: it only halves the run of `to`, and only follows a few halves at a time.
@@ -162,7 +173,7 @@ fn reach<n>(
       block[from] = run
       block[to] = part
       if not search.may_share_a_number(all, block) { continue }
-      if part.first == part.last or parts.size >= few_runs {
+      if part.first == part.last or parts.size >= most_parts_waiting {
         cells.add(part)
       } else {
         (low, high) = part.halves()
@@ -180,7 +191,7 @@ fn others_are_scattered(steps: [Step], choices: Choices, from: Str, to: Str) -> 
   var ways = 1
   for step in steps {
     if step is :named(name) and name != from and name != to { ways *= choices[name].size }
-    if ways > few_runs { return true }
+    if ways > most_ways_unfilled { return true }
   }
 
   false
