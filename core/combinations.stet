@@ -292,9 +292,8 @@ fn Search.take_step(self, at: Size, block: Block, results: Map<Size, Outcome>) -
     }
     :power(x, exponent) => @operand(x, at, results).power(exponent)
 
-    // Only a power above 64 goes back for an earlier right operand, to multiply by its base again.
-    // As a product, it would pair each range of the base with all the others every time.
-    :binary(:multiply, a, base) if base < a =>
+    // As a product, a high power would pair each range of its base with all the others every time.
+    :binary(_, _, base) if @steps[at].multiplies_by_base() =>
       @operand(base, at, results).power(try exponent_of(@steps, at, base))
     :binary(operator, a, b) => {
       (left, right) = (@operand(a, at, results), @operand(b, at, results))

@@ -133,6 +133,10 @@ fn read_atom(edit input: Scanner) -> Step fails ParseError {
 
 // If a power comes next, raises the latest step to it. If that's too high for one step, the first
 // takes the exponent's leading bits, and the rest follow by squaring and multiplying.
+//
+// The precise effort puts those steps back together as one power, so it relies on their layout:
+// each one squares the step before, or has that on the left of a product and the base on the right.
+// If you change that, change `multiplies_by_base` below and `exponent_of` in combinations.stet.
 fn Builder.read_power(edit self, edit input: Scanner) fails ParseError {
   if not input.eat_token("^") { return }
   exponent = input.eat_word(number_chars).to_u64() else fail input.error("expected a whole number")
@@ -149,6 +153,12 @@ fn Builder.read_power(edit self, edit input: Scanner) fails ParseError {
     @steps.push(:power(@latest(), 2))
     if (exponent >> bit) & 1 == 1 { @steps.push(:binary(:multiply, @latest(), base)) }
   }
+}
+
+// True if this is one of the products that `read_power` makes. Any other has its operands in the
+// order that they were read, so only these go back to an earlier step for the right one.
+pub fn Step.multiplies_by_base(self) -> Bool {
+  self is :binary(:multiply, power, base) and base < power
 }
 
 // Applies the pending operators that bind at least this tightly, back to the last parenthesis.
