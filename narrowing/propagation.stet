@@ -98,8 +98,6 @@ fn NumberLine.revise<n>(
       restrict(edit sets, x, @roots(sets[at].cells, exponent, edit powers), edit shrunk)
     }
     :binary(operator, a, b) => {
-      proof results_are_given(@points, operator)
-
       for unknown in [Role.result, :left, :right] {
         relation = Relation {
           operator,
@@ -115,16 +113,11 @@ fn NumberLine.revise<n>(
           continue
         }
 
-        sought = unknown.pick(a, b, at)
         possible = @solve_by_changes(relation, unknown, at, edit memory)
-        prove every numbers: Numbers {
-          if @has_values(sets, steps, numbers)
-              and true_value(steps, sought, numbers) is some(value) {
-            possible.holds(@points.cell(value))
-          }
-        }
 
-        restrict(edit sets, sought, possible, edit shrunk)
+        // Without this the proof takes a long search, which each user's release would repeat.
+        proof solving_keeps_values(self, steps, at, sets, relation, unknown, possible)
+        restrict(edit sets, unknown.pick(a, b, at), possible, edit shrunk)
       }
     }
   }
