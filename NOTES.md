@@ -43,5 +43,4 @@ below in lowest terms. The others always do, and a huge power never hangs or run
 - In decimal text, each number has just the places that were asked for, a digit before any decimal
   point, and no exponent or separator. Zero has no minus sign. Ranges that only touch stay apart:
   with 0 places, `1 or [4/3, 5/3]` is `1 or (1, 2)`, and not `[1, 2)`.
-- Narrowing has no limit on its work, and never gives up early to save time.
 - Precise evaluation works out a power above 64 exactly, unless it's too large.

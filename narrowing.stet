@@ -10,9 +10,9 @@ pub fn Equation.parse(text: Str) -> Equation fails ParseError {
   Equation { steps: syntax.parse_equation(text) }
 }
 
-// `quick` only passes whole sets through the equations. `thorough` then tries each point and gap of
-// each name by itself, which rules out much more when a name is used twice, as in x^2 - x = 2.
-// `precise` also works formulas out exactly, so that their steps aren't widened.
+// `quick` only passes whole sets through the equations. `thorough` then tries each point and gap by
+// itself wherever they have a loop, which rules out much more when a name is used twice, as in
+// x^2 - x = 2. `precise` also works formulas out exactly, so that their steps aren't widened.
 pub type Effort = quick | thorough | precise
 
 // Returns the values without some points and gaps that can't be part of any solution of all the

@@ -4,21 +4,13 @@
 set -e
 . test/support/tool.sh
 
-for words in 5 64; do
-  readme_example 1 | sed "s/<1>/<$words>/" |
-    expect_release '(-inf, -1] or [1/2, inf) or division by zero' '(-2, -1] or [1, 2)'
+for number in 1 2; do
+  for words in 1 5 64; do
+    readme_example "$number" | sed "s/<1>/<$words>/" | expect_release "$(readme_output "$number")"
+  done
 done
 
-{
-  echo 'import local/sorn { Equation, Formula, Fraction, NumberLine, Uncertain }'
-  echo
-  echo 'fn main() {'
-  readme_example 2 | sed 's/^./  &/'
-  echo '  if line.narrow([Equation.parse("100*a = 10000")], ohms, :precise) is some(narrowed) {'
-  echo '    Console.print(line.decimal_text(narrowed["a"], 2))'
-  echo '  }'
-  echo '}'
-} | expect_release '(1, inf)' '(64, 73)' '100.00'
+readme_example 3 | expect_release "$(readme_output 3)"
 
 while read -r call; do
   echo "$call" | expect_release_of_calls 5

@@ -1,4 +1,4 @@
-# Helpers for the scripts that release a program of a user's. They start in the package's folder.
+# Helpers for the scripts that run or release a user's program. They start in the package's folder.
 #
 # A user's release proves some of the package's claims again, for its own sizes of line and without
 # proofs/found/. So a proof can pass here and still fail there.
@@ -7,22 +7,39 @@ package=$PWD
 scratch=$(mktemp -d)
 trap 'rm -rf "$scratch"' EXIT
 
-# Prints the code of README.md's first or second example.
+# Prints the code of README.md's example with this number, counting from 1.
 readme_example() {
   awk -v wanted="$1" '/^```/ { inside = /stet/ && ++seen == wanted; next } inside' "$package/README.md"
 }
 
-# Makes a new tool whose main program is on standard input, adds the package as README.md says, and
-# releases it. The released program has to print the arguments, one on each line.
-expect_release() (
+# Prints what that example's comments say that it prints.
+readme_output() {
+  readme_example "$1" | sed -n 's|.*Console\.print(.*)  *// ||p'
+}
+
+# Makes and enters a new tool whose main program is on standard input, and adds the package as
+# README.md says.
+enter_new_tool() {
   cd "$scratch"
   rm -rf tool
   stet new tool tool empty </dev/null >/dev/null
   cd tool
   cat >src/main.stet
   stet add "$package" local/sorn >/dev/null
+}
+
+# Releases the program on standard input. It has to print the arguments, one on each line.
+expect_release() (
+  enter_new_tool
   stet release
   out/main >../printed
+  printf '%s\n' "$@" | diff - ../printed
+)
+
+# Runs that program in the same way, without the time that a release takes.
+expect_run() (
+  enter_new_tool
+  stet run src/main.stet >../printed
   printf '%s\n' "$@" | diff - ../printed
 )
 
